@@ -1,0 +1,24 @@
+# Notes
+
+## Open questions about the spec
+- **Should a small state push out a large one that spares more in all?** Going by rework per unit of
+  size, a state of size 1 that spares 11 pushes out one of size 10 that spares 100, so the total
+  rework rises and space is left empty. The spec gives that rule, so the trie follows it.
+- **Does an offered state have to be taken?** We say no. It's weighed with the others, as if it were
+  saved. If its own turn to go comes before there's room, it's declined and nothing is dropped.
+- **What counts as a request?** Recording a sequence does, and a lookup doesn't, so a run that does
+  both is counted once.
+- **Should old requests fade?** The spec doesn't say so. Sequences and their counts are kept for as
+  long as the trie is, and take none of the budget.
+
+## Rules that must always hold
+1. A state that I get back is the one that I offered for an exact beginning of my sequence, and the
+   steps that remain are all the rest.
+2. No state is held further along my sequence than the one that I get back.
+3. The sizes of my saved states never add up to more than the budget.
+4. A state that I pinned stays until I unpin it.
+5. A state is dropped only when space is short, and it's the one whose loss adds the least rework
+   per unit of size.
+6. A state's worth is never out of date, whatever was saved, dropped or recorded above or below it.
+7. No state vanishes: each one that I offer is either held or handed back, and an offer that's
+   declined costs me none of the others.
