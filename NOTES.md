@@ -22,3 +22,7 @@
 6. A state's worth is never out of date, whatever was saved, dropped or recorded above or below it.
 7. No state vanishes: each one that I offer is either held or handed back, and an offer that's
    declined costs me none of the others.
+
+## Other rules
+- The costs of all the recorded steps have to add up to at most 2^63 - 1, with a shared step counted
+  once, and so do the requests. `record` fails rather than go past that.
