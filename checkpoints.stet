@@ -7,27 +7,48 @@ pub module
 
 import ./trie/ledger { Ledger }
 import ./trie/paths { Node, Paths, root }
+import ./trie/shelf { Shelf }
 
 // What it takes to run a step once, in any one unit, such as milliseconds. It's never negative.
 pub type Cost = ledger.Cost
 
 // Why a call was refused. A call that fails changes nothing.
-pub type Problem = costs_mismatch | totals_too_large
+pub type Problem = costs_mismatch | totals_too_large | not_recorded
 
 Problem is Shown {
   fn text(self) -> Text {
     match self {
       :costs_mismatch => "a sequence needs exactly one cost for each step"
       :totals_too_large => "the recorded costs or requests would add up to more than an Int holds"
+      :not_recorded => "no recorded sequence begins with those steps"
     }
   }
 }
 
-// Two steps are the same if they're `==`, so a Step has to hold every setting and input that
-// affects its result.
-pub type Trie<Step: Key + Copy + Owned> { paths: Paths<Step>, ledger: Ledger }
+// Where to resume a sequence. `state` is what its first `done` steps led to. If no state is held on
+// its way, that's none, and all the steps remain.
+pub data Resume<Step, State> { state: read State?, done: Size, remaining: [Step] }
 
-pub fn Trie.new() -> Trie<Step> { Trie { paths: Paths.new(), ledger: Ledger.new() } }
+// What became of an offered state. One that wasn't saved is handed back.
+pub type Outcome<State> = saved | already_held(State) | no_room(State)
+
+// Two steps are the same if they're `==`, so a Step has to hold every setting and input that
+// affects its result. A State can be the data itself, or something like the name of a file.
+pub type Trie<Step: Key + Copy + Owned, State: Owned> {
+  paths: Paths<Step>,
+  ledger: Ledger,
+  shelf: Shelf<State>,
+}
+
+// The budget is in the same unit as the states' sizes, such as bytes.
+pub fn Trie.new(budget: Size) -> Trie<Step, State> {
+  Trie { paths: Paths.new(), ledger: Ledger.new(), shelf: Shelf.new(budget) }
+}
+
+pub fn Trie.budget(self) -> Size { @shelf.budget }
+
+// Returns the total size of the saved states.
+pub fn Trie.used(self) -> Size { @shelf.used }
 
 // Adds a sequence with the cost of each step, and counts a request for it. A step that was recorded
 // before, after the same beginning, takes the new cost. To correct costs only, pass `requests: 0`.
@@ -49,4 +70,35 @@ pub fn Trie.known_costs(self, steps: [Step]) -> List<Cost> {
   }
 
   costs
+}
+
+// Returns the deepest saved state on the way of `steps`, and the steps that remain. The sequence
+// needn't have been recorded, and this doesn't count as a request.
+pub fn Trie.lookup(self, steps: [Step]) -> Resume<Step, State> {
+  var node = root, deepest = root, done = 0
+  for at, step in steps {
+    node = @paths.child(node, step) else break
+    if @shelf.held.has(node) { (deepest, done) = (node, at + 1) }
+  }
+
+  Resume { state: @shelf.held.get(deepest)?.state, done, remaining: steps[done..] }
+}
+
+// Offers the state that a beginning of a recorded sequence leads to.
+pub fn Trie.offer(edit self, beginning: [Step], take state: State, size: Size) -> Outcome<State>
+    fails Problem {
+  node = @paths.find(beginning) else fail :not_recorded
+  if @shelf.held.has(node) { return :already_held(state) }
+  if @shelf.used + size > @shelf.budget { return :no_room(state) }
+
+  @shelf.put(node, state, size)
+  :saved
+}
+
+// Takes out the state that's saved for exactly this beginning, if there is one.
+pub fn Trie.remove(edit self, beginning: [Step]) -> State? {
+  node = try @paths.find(beginning)
+  if not @shelf.held.has(node) { return none }
+
+  @shelf.remove(node)
 }

@@ -1,5 +1,5 @@
 test "a step has the latest cost that was recorded after the same beginning" {
-  var trie = Trie<Text>.new()
+  var trie = Trie<Text, Text>.new(10)
   trie.record(["load", "blur"], [5, 7])
   trie.record(["load", "crop", "blur"], [6, 1, 2])
   expect trie.known_costs(["load", "blur", "crop"]) == [6, 7]
@@ -7,14 +7,14 @@ test "a step has the latest cost that was recorded after the same beginning" {
 }
 
 test "a sequence needs one cost for each step" {
-  var trie = Trie<Text>.new()
+  var trie = Trie<Text, Text>.new(10)
   expect trie.record(["load", "blur"], [5]) fails :costs_mismatch
   expect trie.record(["load"], [5, 7]) fails :costs_mismatch
   expect trie.known_costs(["load"]) == []
 }
 
 test "costs may add up to the largest Int, and no further" {
-  var trie = Trie<Text>.new()
+  var trie = Trie<Text, Text>.new(10)
   trie.record(["a"], [Int.max_value()])
   expect trie.record(["b"], [1]) fails :totals_too_large
   expect trie.known_costs(["b"]) == []
@@ -24,9 +24,66 @@ test "costs may add up to the largest Int, and no further" {
 }
 
 test "requests may add up to the largest Int, and no further" {
-  var trie = Trie<Text>.new()
+  var trie = Trie<Text, Text>.new(10)
   for _ in 0..127 { trie.record(["a"], [1], requests: 1 << 56) }
   trie.record(["a"], [1], requests: (1 << 56) - 1)
   expect trie.record(["a"], [2]) fails :totals_too_large
   expect trie.known_costs(["a"]) == [1]
+}
+
+// In the tests below, each letter of a word is a step.
+type Letters = Trie<u8, Text>
+
+test "a lookup returns the deepest state on the way, and the steps that remain" {
+  var trie = Letters.new(10)
+  trie.record("abcd", [1, 1, 1, 1])
+  _ = trie.offer("a", "A", 1)
+  _ = trie.offer("abc", "C", 1)
+
+  resume = trie.lookup("abcxy")
+  expect resume.state == "C" and resume.done == 3 and resume.remaining == "xy"
+  expect trie.lookup("abc").remaining == ""
+  expect trie.lookup("ab").state == "A"
+  expect trie.lookup("axbc").state == "A"
+}
+
+test "with no state on the way, every step remains" {
+  var trie = Letters.new(10)
+  trie.record("ab", [1, 1])
+  _ = trie.offer("ab", "B", 1)
+
+  steps = each("", "a", "b", "ba", "xab")
+  resume = trie.lookup(steps)
+  expect resume.state is none and resume.done == 0 and resume.remaining == steps
+}
+
+test "a state for the empty beginning is on every sequence's way" {
+  var trie = Letters.new(10)
+  _ = trie.offer("", "input", 1)
+  resume = trie.lookup("ab")
+  expect resume.state == "input" and resume.remaining == "ab"
+}
+
+test "a state can only be offered for a recorded beginning" {
+  var trie = Letters.new(10)
+  trie.record("ab", [1, 1])
+  expect trie.offer(each("b", "abc"), "state", 1) fails :not_recorded
+}
+
+test "a state stays as it is until it's removed" {
+  var trie = Letters.new(10)
+  trie.record("a", [1])
+  _ = trie.offer("a", "first", 4)
+  expect trie.offer("a", "second", 1) == :already_held("second")
+  expect trie.used() == 4
+  expect trie.remove("a") == "first"
+  expect trie.remove("a") is none and trie.remove("x") is none and trie.used() == 0
+}
+
+test "a state may fill the budget, but not exceed it" {
+  var trie = Letters.new(10)
+  trie.record("a", [1])
+  expect trie.offer("a", "A", 11) == :no_room("A")
+  expect trie.offer("a", "A", 10) == :saved
+  expect trie.used() == trie.budget()
 }
