@@ -32,6 +32,14 @@ pub data Resume<Step, State> { state: read State?, done: Size, remaining: [Step]
 // What became of an offered state. One that wasn't saved is handed back.
 pub type Outcome<State> = saved | already_held(State) | no_room(State)
 
+// Describes a saved state. Its worth is `rework / size`.
+pub data Checkpoint {
+  size: Size,
+  // What its loss would add: the requests that resume from it, times the cost of the steps since
+  // the saved state above it.
+  rework: i128,
+}
+
 // Two steps are the same if they're `==`, so a Step has to hold every setting and input that
 // affects its result. A State can be the data itself, or something like the name of a file.
 pub type Trie<Step: Key + Copy + Owned, State: Owned> {
@@ -91,6 +99,7 @@ pub fn Trie.offer(edit self, beginning: [Step], take state: State, size: Size) -
   if @shelf.held.has(node) { return :already_held(state) }
   if @shelf.used + size > @shelf.budget { return :no_room(state) }
 
+  @ledger.save(node)
   @shelf.put(node, state, size)
   :saved
 }
@@ -100,5 +109,18 @@ pub fn Trie.remove(edit self, beginning: [Step]) -> State? {
   node = try @paths.find(beginning)
   if not @shelf.held.has(node) { return none }
 
+  @ledger.drop(node)
   @shelf.remove(node)
+}
+
+// Describes the state that's saved for exactly this beginning, if there is one.
+pub fn Trie.checkpoint(self, beginning: [Step]) -> Checkpoint? {
+  node = try @paths.find(beginning)
+  held = try @shelf.held.get(node)
+  Checkpoint { size: held.size, rework: @ledger.rework(node) }
+}
+
+// Lists the beginnings that have a saved state, in no particular order.
+pub fn Trie.saved_beginnings(self) -> List<List<Step>> {
+  @shelf.held.map((node, _) => @paths.steps_to(node))
 }

@@ -87,3 +87,50 @@ test "a state may fill the budget, but not exceed it" {
   expect trie.offer("a", "A", 10) == :saved
   expect trie.used() == trie.budget()
 }
+
+// Three requests go through "ab" to "abc", and two to "abd". One stops at "a".
+fn forked(budget: Size) -> Letters {
+  var trie = Letters.new(budget)
+  trie.record("abc", [100, 10, 1], requests: 3)
+  trie.record("abd", [100, 10, 2], requests: 2)
+  trie.record("a", [100])
+  trie
+}
+
+fn rework(trie: Letters, beginning: Str) -> i128? { trie.checkpoint(beginning)?.rework }
+
+fn held(trie: Letters) -> List<Text> {
+  trie.saved_beginnings().map(letters => letters.utf8_lossy()).sorted()
+}
+
+test "a state spares its steps for each request beneath it" {
+  var trie = forked(10)
+  _ = trie.offer("ab", "B", 1)
+  expect rework(trie, "ab") == 5 * 110
+  trie.record("abxy", [100, 10, 7, 7])
+  expect rework(trie, "ab") == 6 * 110
+  expect rework(trie, "a") is none and held(trie) == ["ab"]
+}
+
+test "a state is worth less while one is saved above it" {
+  var trie = forked(10)
+  for beginning in ["abc", "abd", "a"] { _ = trie.offer(beginning, beginning, 1) }
+  expect rework(trie, "abc") == 3 * 11 and rework(trie, "abd") == 2 * 12
+  _ = trie.remove("a")
+  expect rework(trie, "abc") == 3 * 111 and rework(trie, "abd") == 2 * 112
+}
+
+test "a state is worth less while one is saved beneath it" {
+  var trie = forked(10)
+  for beginning in ["a", "abc"] { _ = trie.offer(beginning, beginning, 1) }
+  expect rework(trie, "a") == 3 * 100
+  _ = trie.remove("abc")
+  expect rework(trie, "a") == 6 * 100
+}
+
+test "a corrected cost reaches the states of other sequences" {
+  var trie = forked(10)
+  for beginning in ["abc", "abd"] { _ = trie.offer(beginning, beginning, 1) }
+  trie.record("abc", [50, 20, 5], requests: 0)
+  expect rework(trie, "abc") == 3 * 75 and rework(trie, "abd") == 2 * 72
+}

@@ -1,4 +1,6 @@
-// Keeps the cost of each step, and counts the requests beneath each node.
+// Works out the rework that the loss of each saved state would add. That's the number of requests
+// that resume from it, times the cost of the steps since the saved state above it. Both numbers are
+// kept up to date, and a change only goes as far as the nearest saved states above and beneath.
 
 import ./paths { Node, root }
 
@@ -7,15 +9,33 @@ pub type Cost = Int where it >= 0
 
 type Account {
   parent: Node,
-  cost: Cost = 0,   // Of the step that leads here.
-  demand: Int = 0,  // The requests that end at or beneath this node.
+  // The cost of the step that leads here.
+  cost: Cost = 0,
+  // The requests that end at or beneath this node, and have no deeper saved state on their way.
+  demand: Int = 0,
+  // If a state is saved here, the cost of making it again from the saved state above, or the root.
+  redo_cost: Int? = none,
+  // The children with a saved state at or beneath them, so that a search for those skips the rest.
+  branches: List<Node> = [],
+  // Where this node is among its parent's branches, while it's one of them.
+  branch_at: Size = 0,
 }
+
+fn Account.is_saved(self) -> Bool { @redo_cost is not none }
+
+fn Account.leads_to_saved(self) -> Bool { @is_saved() or not @branches.is_empty() }
 
 pub type Ledger { accounts: List<Account>, total_cost: i128 = 0, total_requests: Int = 0 }
 
 pub fn Ledger.new() -> Ledger { Ledger { accounts: [Account { parent: root }] } }
 
 pub fn Ledger.cost(self, node: Node) -> Cost { @accounts[node].cost }
+
+// Returns the rework that the loss of a saved state would add.
+pub fn Ledger.rework(self, node: Node) -> i128 {
+  account = @accounts[node]
+  i128(account.demand) * (account.redo_cost else panic("only a saved state has rework"))
+}
 
 // Whether all the costs and all the requests would each still add up to an Int. While they do, no
 // path's cost or node's demand can overflow, and their product fits in an i128.
@@ -40,17 +60,99 @@ pub fn Ledger.record(edit self, path: [Node], costs: [Cost], requests: Size) {
   @total_requests += requests
 }
 
+// Notes that a state is now saved at a node that had none.
+pub fn Ledger.save(edit self, node: Node) {
+  redo_cost = @cost_since_saved(node)
+  @link_branch(node)
+  @accounts[node].redo_cost = redo_cost
+  if node != root { @add_demand(@accounts[node].parent, -@accounts[node].demand) }
+  @add_redo_cost_beneath(node, -redo_cost)
+}
+
+// Notes that a node's saved state is gone.
+pub fn Ledger.drop(edit self, node: Node) {
+  redo_cost = @accounts[node].redo_cost.take() else panic("only a saved state is dropped")
+  @unlink_branch(node)
+  if node != root { @add_demand(@accounts[node].parent, @accounts[node].demand) }
+  @add_redo_cost_beneath(node, redo_cost)
+}
+
+// The changes are carried down the path together, so that each saved state is visited once.
 fn Ledger.set_costs(edit self, path: [Node], costs: [Cost]) {
+  var change = 0
   for at, node in path {
-    @total_cost += costs[at] - replace(edit @accounts[node].cost, costs[at])
+    step_change = costs[at] - replace(edit @accounts[node].cost, costs[at])
+    @total_cost += step_change
+    change += step_change
+    if change == 0 { continue }
+
+    if @accounts[node].is_saved() {
+      @add_redo_cost(node, change)
+      change = 0
+    } else {
+      @add_redo_cost_beneath(node, change, skipped: path.get(at + 1))
+    }
   }
 }
 
+fn Ledger.cost_since_saved(self, end: Node) -> Int {
+  var node = end, total = 0
+  while node != root and not @accounts[node].is_saved() {
+    total += @accounts[node].cost
+    node = @accounts[node].parent
+  }
+
+  total
+}
+
+// Changes the demand from a node up to the saved state that its requests resume from.
 fn Ledger.add_demand(edit self, start: Node, change: Int) {
   var node = start
   loop {
     @accounts[node].demand += change
+    if @accounts[node].is_saved() { return }
     if node == root { return }
     node = @accounts[node].parent
+  }
+}
+
+fn Ledger.add_redo_cost(edit self, node: Node, change: Int) {
+  edit redo_cost = @accounts[node].redo_cost else panic("only a saved state has a redo cost")
+  redo_cost += change
+}
+
+// Changes the redo cost of the nearest saved states beneath a node, on all but a skipped branch.
+fn Ledger.add_redo_cost_beneath(edit self, top: Node, change: Int, skipped: Node? = none) {
+  var pending = @accounts[top].branches.filter(branch => branch != skipped)
+  while pending.pop() is some(node) {
+    if @accounts[node].is_saved() {
+      @add_redo_cost(node, change)
+    } else {
+      pending.extend(@accounts[node].branches)
+    }
+  }
+}
+
+// Adds the branches that lead to a node that's about to be saved.
+fn Ledger.link_branch(edit self, end: Node) {
+  var node = end, is_linked = @accounts[end].leads_to_saved()
+  while node != root and not is_linked {
+    parent = @accounts[node].parent
+    is_linked = @accounts[parent].leads_to_saved()
+    @accounts[node].branch_at = @accounts[parent].branches.size
+    @accounts[parent].branches.push(node)
+    node = parent
+  }
+}
+
+// Removes the branches that led only to a node whose state was dropped.
+fn Ledger.unlink_branch(edit self, end: Node) {
+  var node = end
+  while node != root and not @accounts[node].leads_to_saved() {
+    parent = @accounts[node].parent
+    at = @accounts[node].branch_at
+    _ = @accounts[parent].branches.swap_remove(at)
+    if @accounts[parent].branches.get(at) is some(moved) { @accounts[moved].branch_at = at }
+    node = parent
   }
 }
