@@ -1,0 +1,44 @@
+test "worths that differ in their last digits are told apart" {
+  size = 1 << 56
+  whole = each(i128(1), i128(1) << 69)
+  lower = Candidate { node: 1, rework: whole * size + 1, size, arrival: 0 }
+  higher = Candidate { node: 2, rework: whole * (size - 1) + 1, size: size - 1, arrival: 1 }
+  expect goes_before(lower, higher) and not goes_before(higher, lower)
+}
+
+test "in a tie the newer state goes first" {
+  older = Candidate { node: 1, rework: 2, size: 6, arrival: 0 }
+  newer = Candidate { node: 2, rework: 1, size: 3, arrival: 1 }
+  expect goes_before(newer, older) and not goes_before(older, newer)
+}
+
+type FewNodes = Int where 0 <= it < 20
+type Change = set(FewNodes, u8) | remove(FewNodes)
+
+test "states leave in order, however they were changed" (start: List<u8>, changes: List<Change>) {
+  var ranking = Ranking.new(), reworks = Map<Int, u8>()
+  for node, rework in start {
+    ranking.add(Candidate { node, rework, size: 1, arrival: node })
+    reworks[node] = rework
+  }
+
+  for change in changes {
+    match change {
+      :set(node, rework) => {
+        ranking.set_rework(node, rework)
+        if reworks.has(node) { reworks[node] = rework }
+      }
+      :remove(node) => {
+        ranking.remove(node)
+        reworks.swap_remove(node)
+      }
+    }
+  }
+
+  for entry in reworks.entry_list().sorted_by(entry => (entry.value, -entry.key)) {
+    expect ranking.first()?.node == entry.key
+    ranking.remove(entry.key)
+  }
+
+  expect ranking.first() is none
+}
