@@ -26,3 +26,9 @@
 ## Other rules
 - The costs of all the recorded steps have to add up to at most 2^63 - 1, with a shared step counted
   once, and so do the requests. `record` fails rather than go past that.
+- Worths are compared exactly. In a tie, the state that was offered last goes first, so a state
+  doesn't push out its equal.
+- A state of size 0 is never dropped, since that would free nothing.
+- While there's room, any state is taken, even one that spares no rework.
+- The empty beginning always counts as recorded. A state there is on every sequence's way, and
+  spares no rework.

@@ -29,8 +29,15 @@ Problem is Shown {
 // its way, that's none, and all the steps remain.
 pub data Resume<Step, State> { state: read State?, done: Size, remaining: [Step] }
 
+// A state that was dropped to make room. It's handed back, in case there's a file to delete.
+pub data Dropped<Step, State> { beginning: List<Step>, state: State }
+
 // What became of an offered state. One that wasn't saved is handed back.
-pub type Outcome<State> = saved | already_held(State) | no_room(State)
+pub type Outcome<Step, State> =
+  | saved(List<Dropped<Step, State>>)  // It's held, and these were dropped for it, in this order.
+  | already_held(State)                // Its beginning has a state, which stays.
+  | not_worth_it(State)                // Its own turn to be dropped came before there was room.
+  | no_room(State)                     // It wouldn't fit, whatever was dropped.
 
 // Describes a saved state. Its worth is `rework / size`.
 pub data Checkpoint {
@@ -92,16 +99,31 @@ pub fn Trie.lookup(self, steps: [Step]) -> Resume<Step, State> {
   Resume { state: @shelf.held.get(deepest)?.state, done, remaining: steps[done..] }
 }
 
-// Offers the state that a beginning of a recorded sequence leads to.
-pub fn Trie.offer(edit self, beginning: [Step], take state: State, size: Size) -> Outcome<State>
-    fails Problem {
+// Offers the state that a beginning of a recorded sequence leads to. While space is short, the
+// state that spares the least rework per unit of size is dropped, and the rest are weighed again.
+// The new state is weighed with them, and if it isn't saved then nothing is dropped.
+pub fn Trie.offer(
+  edit self,
+  beginning: [Step],
+  take state: State,
+  size: Size,
+) -> Outcome<Step, State> fails Problem {
   node = @paths.find(beginning) else fail :not_recorded
   if @shelf.held.has(node) { return :already_held(state) }
-  if @shelf.used + size > @shelf.budget { return :no_room(state) }
+  if size > @shelf.budget { return :no_room(state) }
 
-  @ledger.save(node)
+  shortfall = @shelf.used + size - @shelf.budget
+  victims = @ledger.admit(node, size, shortfall) else return :not_worth_it(state)
+  var dropped = List<Dropped<Step, State>>()
+  for victim in victims {
+    dropped.push(Dropped {
+      beginning: @paths.steps_to(victim.node),
+      state: @shelf.remove(victim.node),
+    })
+  }
+
   @shelf.put(node, state, size)
-  :saved
+  :saved(dropped)
 }
 
 // Takes out the state that's saved for exactly this beginning, if there is one.

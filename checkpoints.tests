@@ -84,7 +84,7 @@ test "a state may fill the budget, but not exceed it" {
   var trie = Letters.new(10)
   trie.record("a", [1])
   expect trie.offer("a", "A", 11) == :no_room("A")
-  expect trie.offer("a", "A", 10) == :saved
+  expect trie.offer("a", "A", 10) == :saved([])
   expect trie.used() == trie.budget()
 }
 
@@ -133,4 +133,80 @@ test "a corrected cost reaches the states of other sequences" {
   for beginning in ["abc", "abd"] { _ = trie.offer(beginning, beginning, 1) }
   trie.record("abc", [50, 20, 5], requests: 0)
   expect rework(trie, "abc") == 3 * 75 and rework(trie, "abd") == 2 * 72
+}
+
+// Offers a state that's named after its beginning, and returns the states that were dropped for it.
+fn dropped_for(edit trie: Letters, beginning: Str, size: Size) -> List<Text>? {
+  :saved(dropped) = trie.offer(beginning, beginning, size) else return none
+  dropped.map(gone => gone.state)
+}
+
+// Has the sequences "a", "b" and so on, which are each requested once.
+fn unrelated(budget: Size, costs: [Cost]) -> Letters {
+  var trie = Letters.new(budget)
+  for at, cost in costs { trie.record(['a' + u8(at)], [cost]) }
+  trie
+}
+
+test "the state that goes spares the least for its size, and not the least in all" {
+  var trie = unrelated(10, [40, 20, 30])
+  expect dropped_for(edit trie, "a", 8) == [] and dropped_for(edit trie, "b", 2) == []
+  expect trie.offer("c", "c", 3) == :saved([Dropped { beginning: ['a'], state: "a" }])
+  expect held(trie) == ["b", "c"] and trie.used() == 5
+}
+
+test "the states are weighed again after each one is dropped" {
+  var trie = unrelated(3, [1, 50, 900])
+  trie.record("xy", [100, 1])
+  for beginning in ["x", "xy", "b"] { _ = dropped_for(edit trie, beginning, 1) }
+
+  // "xy" is worth 1 at first, but 101 once "x" has gone.
+  expect dropped_for(edit trie, "c", 2) == ["x", "b"]
+}
+
+test "a deeper state takes the place of one that it makes useless" {
+  var trie = Letters.new(1)
+  trie.record("ab", [100, 1])
+  _ = dropped_for(edit trie, "a", 1)
+  expect dropped_for(edit trie, "ab", 1) == ["a"]
+}
+
+test "nothing is dropped for a state that's then declined" {
+  var trie = unrelated(10, [1, 900, 50])
+  _ = dropped_for(edit trie, "a", 1)
+  _ = dropped_for(edit trie, "b", 9)
+  expect trie.offer("c", "c", 5) == :not_worth_it("c")
+  expect held(trie) == ["a", "b"]
+  expect dropped_for(edit trie, "c", 1) == ["a"]
+}
+
+test "a state doesn't push out its equal" {
+  var trie = unrelated(1, [7, 7])
+  _ = dropped_for(edit trie, "b", 1)
+  expect trie.offer("a", "a", 1) == :not_worth_it("a")
+}
+
+test "a state of no size is never dropped" {
+  var trie = unrelated(1, [0, 1, 2])
+  _ = dropped_for(edit trie, "a", 0)
+  _ = dropped_for(edit trie, "b", 1)
+  expect dropped_for(edit trie, "c", 1) == ["b"]
+}
+
+test "the largest costs, counts and sizes are weighed exactly" {
+  var trie = Letters.new(1 << 56)
+  trie.record("a", [(1 << 62) - 1], requests: 1 << 56)
+  trie.record("b", [1 << 62], requests: 1 << 56)
+  _ = dropped_for(edit trie, "a", 1 << 56)
+  expect dropped_for(edit trie, "b", 1 << 56) == ["a"]
+}
+
+unique type Buffer { id: Int }
+
+test "a state doesn't have to be copyable" {
+  var trie = Trie<u8, Buffer>.new(1)
+  trie.record("ab", [1, 1])
+  _ = trie.offer("a", Buffer { id: 1 }, 1)
+  expect trie.offer("ab", Buffer { id: 2 }, 1) is :saved([gone]) and gone.state.id == 1
+  expect trie.lookup("ab").state?.id == 2
 }

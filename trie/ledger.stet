@@ -3,6 +3,7 @@
 // kept up to date, and a change only goes as far as the nearest saved states above and beneath.
 
 import ./paths { Node, root }
+import ./ranking { Candidate, Ranking }
 
 // What it takes to run a step once, in any one unit, such as milliseconds.
 pub type Cost = Int where it >= 0
@@ -15,6 +16,8 @@ type Account {
   demand: Int = 0,
   // If a state is saved here, the cost of making it again from the saved state above, or the root.
   redo_cost: Int? = none,
+  // How many offers were weighed before the latest one here.
+  arrival: Size = 0,
   // The children with a saved state at or beneath them, so that a search for those skips the rest.
   branches: List<Node> = [],
   // Where this node is among its parent's branches, while it's one of them.
@@ -25,7 +28,13 @@ fn Account.is_saved(self) -> Bool { @redo_cost is not none }
 
 fn Account.leads_to_saved(self) -> Bool { @is_saved() or not @branches.is_empty() }
 
-pub type Ledger { accounts: List<Account>, total_cost: i128 = 0, total_requests: Int = 0 }
+pub type Ledger {
+  accounts: List<Account>,
+  ranking: Ranking = Ranking.new(),
+  total_cost: i128 = 0,
+  total_requests: Int = 0,
+  arrivals: Size = 0,
+}
 
 pub fn Ledger.new() -> Ledger { Ledger { accounts: [Account { parent: root }] } }
 
@@ -60,8 +69,46 @@ pub fn Ledger.record(edit self, path: [Node], costs: [Cost], requests: Size) {
   @total_requests += requests
 }
 
+// Saves a state at a node that has none, and then drops the state of least worth, again and again,
+// until `shortfall` has been freed. It returns those, in order. If the new state's own turn comes
+// first, the others are put back, since they fitted without it, and the result is none.
+pub fn Ledger.admit(edit self, node: Node, size: Size, shortfall: Int) -> List<Candidate>? {
+  @accounts[node].arrival = @arrivals
+  @arrivals += 1
+  @save(node)
+  @rank(node, size)
+
+  var victims = List<Candidate>(), freed = 0
+  while freed < shortfall {
+    victim = @ranking.first() else panic("the ranked states take up at least the shortfall")
+    @drop(victim.node)
+    if victim.node == node {
+      @restore(victims)
+      return none
+    }
+
+    victims.push(victim)
+    freed += victim.size
+  }
+
+  victims
+}
+
+fn Ledger.restore(edit self, victims: [Candidate]) {
+  for victim in victims {
+    @save(victim.node)
+    @rank(victim.node, victim.size)
+  }
+}
+
+// Lets a saved state be dropped, unless that would free nothing.
+fn Ledger.rank(edit self, node: Node, size: Size) {
+  if size == 0 { return }
+  @ranking.add(Candidate { node, rework: @rework(node), size, arrival: @accounts[node].arrival })
+}
+
 // Notes that a state is now saved at a node that had none.
-pub fn Ledger.save(edit self, node: Node) {
+fn Ledger.save(edit self, node: Node) {
   redo_cost = @cost_since_saved(node)
   @link_branch(node)
   @accounts[node].redo_cost = redo_cost
@@ -72,6 +119,7 @@ pub fn Ledger.save(edit self, node: Node) {
 // Notes that a node's saved state is gone.
 pub fn Ledger.drop(edit self, node: Node) {
   redo_cost = @accounts[node].redo_cost.take() else panic("only a saved state is dropped")
+  @ranking.remove(node)
   @unlink_branch(node)
   if node != root { @add_demand(@accounts[node].parent, @accounts[node].demand) }
   @add_redo_cost_beneath(node, redo_cost)
@@ -110,7 +158,7 @@ fn Ledger.add_demand(edit self, start: Node, change: Int) {
   var node = start
   loop {
     @accounts[node].demand += change
-    if @accounts[node].is_saved() { return }
+    if @accounts[node].is_saved() { return @ranking.set_rework(node, @rework(node)) }
     if node == root { return }
     node = @accounts[node].parent
   }
@@ -119,6 +167,7 @@ fn Ledger.add_demand(edit self, start: Node, change: Int) {
 fn Ledger.add_redo_cost(edit self, node: Node, change: Int) {
   edit redo_cost = @accounts[node].redo_cost else panic("only a saved state has a redo cost")
   redo_cost += change
+  @ranking.set_rework(node, @rework(node))
 }
 
 // Changes the redo cost of the nearest saved states beneath a node, on all but a skipped branch.
