@@ -13,7 +13,7 @@ import ./trie/shelf { Shelf }
 pub type Cost = ledger.Cost
 
 // Why a call was refused. A call that fails changes nothing.
-pub type Problem = costs_mismatch | totals_too_large | not_recorded
+pub type Problem = costs_mismatch | totals_too_large | not_recorded | not_saved | pinned
 
 Problem is Shown {
   fn text(self) -> Text {
@@ -21,6 +21,8 @@ Problem is Shown {
       :costs_mismatch => "a sequence needs exactly one cost for each step"
       :totals_too_large => "the recorded costs or requests would add up to more than an Int holds"
       :not_recorded => "no recorded sequence begins with those steps"
+      :not_saved => "no state is saved for those steps"
+      :pinned => "a pinned state can't be removed"
     }
   }
 }
@@ -35,9 +37,9 @@ pub data Dropped<Step, State> { beginning: List<Step>, state: State }
 // What became of an offered state. One that wasn't saved is handed back.
 pub type Outcome<Step, State> =
   | saved(List<Dropped<Step, State>>)  // It's held, and these were dropped for it, in this order.
-  | already_held(State)                // Its beginning has a state, which stays.
-  | not_worth_it(State)                // Its own turn to be dropped came before there was room.
-  | no_room(State)                     // It wouldn't fit, whatever was dropped.
+  | already_held(State)  // Its beginning has a state, which stays.
+  | not_worth_it(State)  // Its own turn to be dropped came before there was room.
+  | no_room(State)  // It's larger than what the pinned states leave of the budget.
 
 // Describes a saved state. Its worth is `rework / size`.
 pub data Checkpoint {
@@ -45,6 +47,7 @@ pub data Checkpoint {
   // What its loss would add: the requests that resume from it, times the cost of the steps since
   // the saved state above it.
   rework: i128,
+  is_pinned: Bool,
 }
 
 // Two steps are the same if they're `==`, so a Step has to hold every setting and input that
@@ -102,18 +105,26 @@ pub fn Trie.lookup(self, steps: [Step]) -> Resume<Step, State> {
 // Offers the state that a beginning of a recorded sequence leads to. While space is short, the
 // state that spares the least rework per unit of size is dropped, and the rest are weighed again.
 // The new state is weighed with them, and if it isn't saved then nothing is dropped.
+//
+// With `pinned`, it's saved whatever it's worth, if there's room beside the other pinned states. If
+// its beginning already has a state, that one is pinned.
 pub fn Trie.offer(
   edit self,
   beginning: [Step],
   take state: State,
   size: Size,
+  pinned: Bool = false,
 ) -> Outcome<Step, State> fails Problem {
   node = @paths.find(beginning) else fail :not_recorded
-  if @shelf.held.has(node) { return :already_held(state) }
-  if size > @shelf.budget { return :no_room(state) }
+  if @shelf.held.has(node) {
+    if pinned { @set_pinned(node, true) }
+    return :already_held(state)
+  }
+
+  if size > @shelf.budget - @shelf.pinned_size { return :no_room(state) }
 
   shortfall = @shelf.used + size - @shelf.budget
-  victims = @ledger.admit(node, size, shortfall) else return :not_worth_it(state)
+  victims = @ledger.admit(node, size, pinned, shortfall) else return :not_worth_it(state)
   var dropped = List<Dropped<Step, State>>()
   for victim in victims {
     dropped.push(Dropped {
@@ -122,14 +133,26 @@ pub fn Trie.offer(
     })
   }
 
-  @shelf.put(node, state, size)
+  @shelf.put(node, state, size, pinned)
   :saved(dropped)
 }
 
-// Takes out the state that's saved for exactly this beginning, if there is one.
-pub fn Trie.remove(edit self, beginning: [Step]) -> State? {
+// Keeps the state that's saved for this beginning until `unpin`. Pins aren't counted, so one
+// `unpin` undoes any number of them.
+pub fn Trie.pin(edit self, beginning: [Step]) fails Problem {
+  @set_pinned(@saved_node(beginning) else fail :not_saved, true)
+}
+
+// Lets the state that's saved for this beginning be dropped again.
+pub fn Trie.unpin(edit self, beginning: [Step]) fails Problem {
+  @set_pinned(@saved_node(beginning) else fail :not_saved, false)
+}
+
+// Takes out the state that's saved for exactly this beginning, if there is one. It fails if that's
+// pinned.
+pub fn Trie.remove(edit self, beginning: [Step]) -> State? fails Problem {
   node = try @paths.find(beginning)
-  if not @shelf.held.has(node) { return none }
+  if (try @shelf.held.get(node)).is_pinned { fail :pinned }
 
   @ledger.drop(node)
   @shelf.remove(node)
@@ -139,10 +162,23 @@ pub fn Trie.remove(edit self, beginning: [Step]) -> State? {
 pub fn Trie.checkpoint(self, beginning: [Step]) -> Checkpoint? {
   node = try @paths.find(beginning)
   held = try @shelf.held.get(node)
-  Checkpoint { size: held.size, rework: @ledger.rework(node) }
+  Checkpoint { size: held.size, rework: @ledger.rework(node), is_pinned: held.is_pinned }
 }
 
 // Lists the beginnings that have a saved state, in no particular order.
 pub fn Trie.saved_beginnings(self) -> List<List<Step>> {
   @shelf.held.map((node, _) => @paths.steps_to(node))
+}
+
+fn Trie.saved_node(self, beginning: [Step]) -> Node? {
+  node = try @paths.find(beginning)
+  if @shelf.held.has(node) { node } else { none }
+}
+
+fn Trie.set_pinned(edit self, node: Node, is_pinned: Bool) {
+  require @shelf.held.has(node)
+
+  if @shelf.held[node].is_pinned == is_pinned { return }
+  if is_pinned { @ledger.unrank(node) } else { @ledger.rank(node, @shelf.held[node].size) }
+  @shelf.set_pinned(node, is_pinned)
 }

@@ -210,3 +210,36 @@ test "a state doesn't have to be copyable" {
   expect trie.offer("ab", Buffer { id: 2 }, 1) is :saved([gone]) and gone.state.id == 1
   expect trie.lookup("ab").state?.id == 2
 }
+
+test "a pinned state stays until it's unpinned, however little it's worth" {
+  var trie = unrelated(2, [1, 50, 60, 70])
+  for beginning in ["a", "b"] { _ = dropped_for(edit trie, beginning, 1) }
+  trie.pin("a")
+  expect dropped_for(edit trie, "c", 1) == ["b"]
+  expect trie.offer("d", "d", 2) == :no_room("d")
+  expect trie.remove("a") fails :pinned
+  trie.unpin("a")
+  expect dropped_for(edit trie, "d", 1) == ["a"]
+}
+
+test "a pinned offer pushes out better states, but not pinned ones" {
+  var trie = unrelated(1, [1, 50])
+  _ = dropped_for(edit trie, "b", 1)
+  expect trie.offer("a", "a", 1, pinned: true) is :saved([gone]) and gone.state == "b"
+  expect trie.offer("b", "b", 1, pinned: true) == :no_room("b")
+}
+
+test "a pinned offer pins the state that's already held, and a plain one doesn't unpin it" {
+  var trie = unrelated(1, [1])
+  _ = dropped_for(edit trie, "a", 1)
+  expect trie.offer("a", "again", 1, pinned: true) == :already_held("again")
+  expect trie.offer("a", "again", 1) == :already_held("again")
+  expect trie.checkpoint("a") == Checkpoint { size: 1, rework: 1, is_pinned: true }
+}
+
+test "only a saved state can be pinned or unpinned" {
+  var trie = unrelated(1, [1])
+  beginning = each("a", "x")
+  expect trie.pin(beginning) fails :not_saved
+  expect trie.unpin(beginning) fails :not_saved
+}

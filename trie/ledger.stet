@@ -72,11 +72,17 @@ pub fn Ledger.record(edit self, path: [Node], costs: [Cost], requests: Size) {
 // Saves a state at a node that has none, and then drops the state of least worth, again and again,
 // until `shortfall` has been freed. It returns those, in order. If the new state's own turn comes
 // first, the others are put back, since they fitted without it, and the result is none.
-pub fn Ledger.admit(edit self, node: Node, size: Size, shortfall: Int) -> List<Candidate>? {
+pub fn Ledger.admit(
+  edit self,
+  node: Node,
+  size: Size,
+  is_pinned: Bool,
+  shortfall: Int,
+) -> List<Candidate>? {
   @accounts[node].arrival = @arrivals
   @arrivals += 1
   @save(node)
-  @rank(node, size)
+  if not is_pinned { @rank(node, size) }
 
   var victims = List<Candidate>(), freed = 0
   while freed < shortfall {
@@ -102,10 +108,13 @@ fn Ledger.restore(edit self, victims: [Candidate]) {
 }
 
 // Lets a saved state be dropped, unless that would free nothing.
-fn Ledger.rank(edit self, node: Node, size: Size) {
+pub fn Ledger.rank(edit self, node: Node, size: Size) {
   if size == 0 { return }
   @ranking.add(Candidate { node, rework: @rework(node), size, arrival: @accounts[node].arrival })
 }
+
+// Keeps a saved state from being dropped.
+pub fn Ledger.unrank(edit self, node: Node) { @ranking.remove(node) }
 
 // Notes that a state is now saved at a node that had none.
 fn Ledger.save(edit self, node: Node) {

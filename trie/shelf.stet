@@ -2,29 +2,40 @@
 
 import ./paths { Node }
 
-pub data Held<State: Owned> { state: State, size: Size }
+pub data Held<State: Owned> { state: State, size: Size, is_pinned: Bool }
 
 pub type Shelf<State: Owned> {
   pub readonly budget: Size,
   pub readonly held: Map<Node, Held<State>>,
   pub readonly used: Size = 0,
+  pub readonly pinned_size: Size = 0,
 }
   claim @used == @held.map((_, held) => held.size).sum()
+  claim @pinned_size == @held.map((_, held) => if held.is_pinned { held.size } else { 0 }).sum()
   claim @used <= @budget
 
 pub fn Shelf.new(budget: Size) -> Shelf<State> { Shelf { budget, held: Map() } }
 
-pub fn Shelf.put(edit self, node: Node, take state: State, size: Size) {
+pub fn Shelf.put(edit self, node: Node, take state: State, size: Size, is_pinned: Bool) {
   require not @held.has(node), @used + size <= @budget
 
-  @held[node] = Held { state, size }
+  @held[node] = Held { state, size, is_pinned }
   @used += size
+  if is_pinned { @pinned_size += size }
 }
 
 pub fn Shelf.remove(edit self, node: Node) -> State {
-  require @held.has(node)
+  require @held.has(node) and not @held[node].is_pinned
 
   held = @held.swap_remove(node) else panic("the state is held")
   @used -= held.size
   held.state
+}
+
+pub fn Shelf.set_pinned(edit self, node: Node, is_pinned: Bool) {
+  require @held.has(node) and @held[node].is_pinned != is_pinned
+
+  edit held = @held[node]
+  held.is_pinned = is_pinned
+  if is_pinned { @pinned_size += held.size } else { @pinned_size -= held.size }
 }
