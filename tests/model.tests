@@ -1,0 +1,176 @@
+// Compares the trie with a slow model that's written from the spec's words. The model has no trie
+// and keeps no totals. It finds what a loss would add by rerunning every request without the state.
+
+import checkpoints { Checkpoint, Cost, Dropped, Outcome, Trie }
+import random
+
+type Sequence = List<u8>
+type Saved { beginning: Sequence, state: Int, size: Size, is_pinned: Bool }
+
+type Model {
+  budget: Size,
+  costs: Map<Sequence, Cost> = Map(),  // The cost of each beginning's last step.
+  requests: Map<Sequence, Int> = Map(),
+  saved: List<Saved> = [],  // The oldest is first.
+}
+
+fn deepest(saved: [Saved], steps: [u8]) -> Saved? {
+  saved.filter(one => steps.starts_with(one.beginning)).max_by(one => one.beginning.size)
+}
+
+fn Model.total_work(self, saved: [Saved]) -> Int {
+  var total = 0
+  for steps, count in @requests {
+    done = deepest(saved, steps)?.beginning.size else 0
+    for end in done + 1..=steps.size { total += count * @costs[steps[..end]] }
+  }
+
+  total
+}
+
+fn Model.loss(self, saved: [Saved], lost: Saved) -> Int {
+  @total_work(saved.filter(one => one != lost)) - @total_work(saved)
+}
+
+fn Model.next_to_go(self, saved: [Saved]) -> Saved {
+  losses =
+    saved.filter(one => not one.is_pinned and one.size > 0).map(one => (one, @loss(saved, one)))
+  (least, _) = losses.last_where(((one, loss)) => {
+    losses.all(((other, other_loss)) => loss * other.size <= other_loss * one.size)
+  }) else panic("something can be dropped")
+
+  least
+}
+
+fn Model.offer(edit self, offered: Saved) -> Outcome<u8, Int> {
+  if edit @find(offered.beginning) is some(held) {
+    held.is_pinned = held.is_pinned or offered.is_pinned
+    return :already_held(offered.state)
+  }
+
+  pinned_size = @saved.filter(one => one.is_pinned).sum(one => one.size)
+  if pinned_size + offered.size > @budget { return :no_room(offered.state) }
+
+  var saved = @saved + [offered], dropped = List<Dropped<u8, Int>>()
+  while saved.sum(one => one.size) > @budget {
+    victim = @next_to_go(saved)
+    if victim == offered { return :not_worth_it(offered.state) }
+    saved.retain(one => one != victim)
+    dropped.push(Dropped { beginning: victim.beginning, state: victim.state })
+  }
+
+  @saved = saved
+  :saved(dropped)
+}
+
+fn Model.find(self, beginning: [u8]) -> edit Saved? {
+  @saved.first_where(one => one.beginning == beginning)
+}
+
+// The numbers are small, so that sequences overlap and worths tie.
+type Letter = u8 where it < 3
+type Small = Int where 0 <= it <= 5
+type Word = List<Letter> where it.size <= 5
+
+type Call =
+  | record(Word, [Small; 5], Small)
+  | offer(Word, Small, Bool)
+  | set_pinned(Word, Bool)
+  | remove(Word)
+
+type Pair { trie: Trie<u8, Int>, model: Model }
+
+fn Pair.record(edit self, steps: [u8], costs: [Cost], requests: Size) {
+  @trie.record(steps, costs, requests)
+  for at, cost in costs { @model.costs[steps[..at + 1]] = cost }
+  @model.requests.get_or_insert(steps, 0) += requests
+}
+
+fn Pair.offer(edit self, offered: Saved) {
+  Saved { beginning, state, size, is_pinned } = offered
+  if beginning.is_empty() or @model.costs.has(beginning) {
+    expect @trie.offer(beginning, state, size, is_pinned) == @model.offer(offered)
+  } else {
+    expect @trie.offer(beginning, state, size, is_pinned) fails :not_recorded
+  }
+}
+
+fn Pair.set_pinned(edit self, beginning: [u8], is_pinned: Bool) {
+  if edit @model.find(beginning) is some(held) {
+    held.is_pinned = is_pinned
+    if is_pinned { @trie.pin(beginning) } else { @trie.unpin(beginning) }
+  } else {
+    expect @trie.pin(beginning) fails :not_saved
+    expect @trie.unpin(beginning) fails :not_saved
+  }
+}
+
+fn Pair.remove(edit self, beginning: [u8]) {
+  if @model.find(beginning)?.is_pinned == true {
+    expect @trie.remove(beginning) fails :pinned
+  } else {
+    expect @trie.remove(beginning) == @model.find(beginning)?.state
+    @model.saved.retain(one => one.beginning != beginning)
+  }
+}
+
+fn Pair.expect_agreement(self) {
+  expect @trie.used() == @model.saved.sum(one => one.size) and @trie.used() <= @model.budget
+  expect @trie.saved_beginnings().sorted() == @model.saved.map(one => one.beginning).sorted()
+  for one in @model.saved {
+    rework = @model.loss(@model.saved, one)
+    expect @trie.checkpoint(one.beginning)
+      == Checkpoint { size: one.size, rework, is_pinned: one.is_pinned }
+  }
+
+  for steps, _ in @model.requests {
+    resume = @trie.lookup(steps)
+    expected = deepest(@model.saved, steps)
+    expect resume.state == expected?.state
+    expect resume.done == (expected?.beginning.size else 0)
+      and resume.remaining == steps[resume.done..]
+    expect @trie.known_costs(steps)
+      == List.filled_by(steps.size, at => @model.costs[steps[..at + 1]])
+  }
+}
+
+fn steps_of(word: Word) -> Sequence { word.map(letter => u8(letter)) }
+
+fn compare(budget: Size, calls: [Call]) {
+  var pair = Pair { trie: Trie.new(budget), model: Model { budget } }
+  for state, call in calls {
+    match call {
+      :record(word, costs, requests) =>
+        pair.record(steps_of(word), costs[..word.size].map(cost => Cost(cost)), requests)
+      :offer(word, size, is_pinned) =>
+        pair.offer(Saved { beginning: steps_of(word), state, size, is_pinned })
+      :set_pinned(word, is_pinned) => pair.set_pinned(steps_of(word), is_pinned)
+      :remove(word) => pair.remove(steps_of(word))
+    }
+
+    pair.expect_agreement()
+  }
+}
+
+test "any calls agree with the model" (budget: Small, calls: List<Call>) { compare(budget, calls) }
+
+// Generated lists seldom fill the trie, so these runs are long, and mostly offers.
+fn random_call(edit rng: random.Rng, letters: Int) -> Call {
+  word: Word = List.filled_by(rng.below(5), _ => Letter(rng.below(letters)))
+  match rng.below(20) {
+    0..=4 => {
+      var costs = [Small(0); 5]
+      for edit cost in costs { cost = rng.below(6) }
+      :record(word, costs, rng.below(3))
+    }
+    5..=7 => :set_pinned(word, rng.below(4) == 0)
+    8 => :remove(word)
+    else => :offer(word, rng.below(6), rng.below(25) == 0)
+  }
+}
+
+test "long and crowded runs agree with the model" {
+  var rng = random.new(each(0..30))
+  letters = 2 + rng.below(2)
+  compare(5 + rng.below(25), List.filled_by(150, _ => random_call(edit rng, letters)))
+}
