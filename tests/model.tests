@@ -68,7 +68,7 @@ fn Model.find(self, beginning: [u8]) -> edit Saved? {
 }
 
 // The numbers are small, so that sequences overlap and worths tie.
-type Letter = u8 where it < 3
+type Letter = u8 where it < 6
 type Small = Int where 0 <= it <= 5
 type Word = List<Letter> where it.size <= 5
 
@@ -155,8 +155,8 @@ fn compare(budget: Size, calls: [Call]) {
 test "any calls agree with the model" (budget: Small, calls: List<Call>) { compare(budget, calls) }
 
 // Generated lists seldom fill the trie, so these runs are long, and mostly offers.
-fn random_call(edit rng: random.Rng, letters: Int) -> Call {
-  word: Word = List.filled_by(rng.below(5), _ => Letter(rng.below(letters)))
+fn random_call(edit rng: random.Rng, letters: Int, longest: Int) -> Call {
+  word: Word = List.filled_by(rng.below(longest + 1), _ => Letter(rng.below(letters)))
   match rng.below(20) {
     0..=4 => {
       var costs = [Small(0); 5]
@@ -170,7 +170,7 @@ fn random_call(edit rng: random.Rng, letters: Int) -> Call {
 }
 
 test "long and crowded runs agree with the model" {
-  var rng = random.new(each(0..30))
-  letters = 2 + rng.below(2)
-  compare(5 + rng.below(25), List.filled_by(150, _ => random_call(edit rng, letters)))
+  var rng = random.new(each(0..20))
+  (letters, longest) = each((2, 5), (3, 4), (6, 2))
+  compare(5 + rng.below(25), List.filled_by(200, _ => random_call(edit rng, letters, longest)))
 }
