@@ -128,6 +128,20 @@ test "a state is worth less while one is saved beneath it" {
   expect rework(trie, "a") == 6 * 100
 }
 
+test "a new state reaches those beneath it, whichever of their siblings were removed" {
+  var trie = Letters.new(10)
+  siblings = ["xa", "xb", "xc", "xd"]
+  for steps in siblings {
+    trie.record(steps, [100, 1])
+    _ = trie.offer(steps, steps, 1)
+  }
+
+  for _ in 0..2 { _ = trie.remove(siblings[each(0..4)]) }
+  left = held(trie)
+  _ = trie.offer("x", "x", 1)
+  expect left.all(steps => rework(trie, steps) == 1)
+}
+
 test "a corrected cost reaches the states of other sequences" {
   var trie = forked(10)
   for beginning in ["abc", "abd"] { _ = trie.offer(beginning, beginning, 1) }

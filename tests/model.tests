@@ -156,7 +156,9 @@ test "any calls agree with the model" (budget: Small, calls: List<Call>) { compa
 
 // Generated lists seldom fill the trie, so these runs are long, and mostly offers.
 fn random_call(edit rng: random.Rng, letters: Int, longest: Int) -> Call {
-  word: Word = List.filled_by(rng.below(longest + 1), _ => Letter(rng.below(letters)))
+  // There are more long words than short ones, so they're drawn more often.
+  length = max(rng.below(longest + 1), rng.below(longest + 1))
+  word: Word = List.filled_by(length, _ => Letter(rng.below(letters)))
   match rng.below(20) {
     0..=4 => {
       var costs = [Small(0); 5]
