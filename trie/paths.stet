@@ -12,6 +12,9 @@ pub type Paths<Step: Key + Copy + Owned> {
   steps: Set<Step>,  // Each step is stored once, and an edge has its position here.
   edges: Set<Edge>,  // The edge at position n leads to node n + 1.
 }
+  claim every at in 0..@edges.size {
+    @edges.key_at(at).parent <= at and @edges.key_at(at).step < @steps.size
+  }
 
 pub fn Paths.new() -> Paths<Step> { Paths { steps: Set(), edges: Set() } }
 
@@ -24,6 +27,8 @@ pub fn Paths.child(self, parent: Node, step: Step) -> Node? {
 
 pub fn Paths.child_or_add(edit self, parent: Node, step: Step) -> Node {
   require parent < @node_count()
+  claim @child(parent, step) == result and result < @node_count()
+  claim @grew_from(old self)
 
   if @child(parent, step) is some(node) { return node }
   @steps.add(step)
@@ -33,8 +38,16 @@ pub fn Paths.child_or_add(edit self, parent: Node, step: Step) -> Node {
 }
 
 pub fn Paths.find(self, beginning: [Step]) -> Node? {
+  claim result == @node_of(beginning)
+
   var node = root
-  for step in beginning { node = try @child(node, step) }
+  for at, step in beginning {
+    invariant @node_of(beginning[..at]) == node
+
+    proof ends_for_good(self, beginning, at + 1, beginning.size)
+    node = try @child(node, step)
+  }
+
   node
 }
 
@@ -51,4 +64,71 @@ pub fn Paths.steps_to(self, node: Node) -> List<Step> {
 
   beginning.reverse()
   beginning
+}
+
+// The node that a beginning leads to, if it was added.
+pub spec fn Paths.node_of(self, beginning: [Step]) -> Node? {
+  claim if result is some(node) {
+    node < @node_count() and (node == root) == (beginning.size == 0)
+  }
+
+  if beginning.size == 0 { return root }
+  parent = @node_of(beginning[..beginning.size - 1]) else return none
+  @child(parent, beginning[beginning.size - 1])
+}
+
+// Every edge that was there is as it was, and the others lead to new nodes.
+pub spec fn Paths.grew_from(self, before: Paths<Step>) -> Bool {
+  @node_count() >= before.node_count() and every parent: Node {
+    every step: Step {
+      match before.child(parent, step) {
+        some(node) => @child(parent, step) == node
+        none => (@child(parent, step) else before.node_count()) >= before.node_count()
+      }
+    }
+  }
+}
+
+// Once a sequence leaves the trie, it doesn't come back.
+pub proof fn ends_for_good<Step: Key + Copy + Owned>(
+  paths: Paths<Step>,
+  steps: [Step],
+  short: Int,
+  long: Int,
+) {
+  require 0 <= short <= long <= steps.size
+  decreases long
+  claim if paths.node_of(steps[..short]) is none { paths.node_of(steps[..long]) is none }
+
+  if short < long { ends_for_good(paths, steps, short, long - 1) }
+}
+
+// No two beginnings share a node.
+pub proof fn one_beginning_each<Step: Key + Copy + Owned>(
+  paths: Paths<Step>,
+  a: [Step],
+  b: [Step],
+) {
+  decreases a.size
+  claim if paths.node_of(a) is some(node) and paths.node_of(b) == node { a == b }
+
+  if a.size > 0 and b.size > 0 { one_beginning_each(paths, a[..a.size - 1], b[..b.size - 1]) }
+}
+
+// As the trie grows, a beginning keeps its node, and no other beginning gets that node.
+pub proof fn nodes_are_kept<Step: Key + Copy + Owned>(
+  before: Paths<Step>,
+  after: Paths<Step>,
+  beginning: [Step],
+) {
+  require after.grew_from(before)
+  decreases beginning.size
+  claim match before.node_of(beginning) {
+    some(node) => after.node_of(beginning) == node
+    none => (after.node_of(beginning) else before.node_count()) >= before.node_count()
+  }
+
+  if beginning.size > 0 {
+    nodes_are_kept(before, after, beginning[..beginning.size - 1])
+  }
 }
