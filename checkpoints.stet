@@ -7,7 +7,7 @@ pub module
 
 import ./trie/ledger { Ledger }
 import ./trie/paths { Node, Paths, root }
-import ./trie/shelf { Shelf }
+import ./trie/shelf { Held, Shelf }
 
 // What it takes to run a step once, in any one unit, such as milliseconds. It's never negative.
 pub type Cost = ledger.Cost
@@ -57,9 +57,13 @@ pub type Trie<Step: Key + Copy + Owned, State: Owned> {
   ledger: Ledger,
   shelf: Shelf<State>,
 }
+  claim every node, _ in @shelf.held { node < @paths.node_count() }
 
 // The budget is in the same unit as the states' sizes, such as bytes.
 pub fn Trie.new(budget: Size) -> Trie<Step, State> {
+  claim result.budget() == budget and result.used() == 0
+  claim every beginning: List<Step> { result.held_at(beginning) is none }
+
   Trie { paths: Paths.new(), ledger: Ledger.new(), shelf: Shelf.new(budget) }
 }
 
@@ -71,12 +75,14 @@ pub fn Trie.used(self) -> Size { @shelf.used }
 // Adds a sequence with the cost of each step, and counts a request for it. A step that was recorded
 // before, after the same beginning, takes the new cost. To correct costs only, pass `requests: 0`.
 pub fn Trie.record(edit self, steps: [Step], costs: [Cost], requests: Size = 1) fails Problem {
+  claim every other: List<Step> { identical(@held_at(other), (old self).held_at(other)) } by {
+    paths.nodes_are_kept(old @paths, @paths, other)
+  }
+
   if costs.size != steps.size { fail :costs_mismatch }
   if not @ledger.can_count(@known_costs(steps), costs, requests) { fail :totals_too_large }
 
-  var path = List<Node>()
-  for step in steps { path.push(@paths.child_or_add(path.last() else root, step)) }
-  @ledger.record(path, costs, requests)
+  @ledger.record(@paths.add(steps), costs, requests)
 }
 
 // Returns the costs of the longest beginning of `steps` that has been recorded.
@@ -93,8 +99,30 @@ pub fn Trie.known_costs(self, steps: [Step]) -> List<Cost> {
 // Returns the deepest saved state on the way of `steps`, and the steps that remain. The sequence
 // needn't have been recorded, and this doesn't count as a request.
 pub fn Trie.lookup(self, steps: [Step]) -> Resume<Step, State> {
+  // The state belongs to an exact beginning, and no step is skipped or repeated.
+  claim result.done <= steps.size and steps[..result.done] + result.remaining == steps
+  claim match result.state {
+    some(state) => @held_at(steps[..result.done]) is some(held) and identical(state, held.state)
+    none => result.done == 0 and @held_at(steps[..0]) is none
+  }
+
+  // No deeper state is held.
+  claim every deeper in result.done + 1..=steps.size { @held_at(steps[..deeper]) is none }
+
   var node = root, deepest = root, done = 0
   for at, step in steps {
+    invariant @paths.node_of(steps[..at]) == node
+    invariant 0 <= done <= at and @paths.node_of(steps[..done]) == deepest
+    invariant done == 0 or @shelf.held.has(deepest)
+    invariant every deeper in done + 1..=at { @held_at(steps[..deeper]) is none }
+
+    prove @paths.node_of(steps[..at + 1]) == @paths.child(node, step)
+    prove every deeper in at + 1..=steps.size {
+      if @paths.child(node, step) is none { @paths.node_of(steps[..deeper]) is none }
+    } by {
+      paths.ends_for_good(@paths, steps, at + 1, deeper)
+    }
+
     node = @paths.child(node, step) else break
     if @shelf.held.has(node) { (deepest, done) = (node, at + 1) }
   }
@@ -181,4 +209,10 @@ fn Trie.set_pinned(edit self, node: Node, is_pinned: Bool) {
   if @shelf.held[node].is_pinned == is_pinned { return }
   if is_pinned { @ledger.unrank(node) } else { @ledger.rank(node, @shelf.held[node].size) }
   @shelf.set_pinned(node, is_pinned)
+}
+
+// What's held for exactly this beginning. The claims above are written in terms of it.
+spec fn Trie.held_at(self, beginning: [Step]) -> read Held<State>? {
+  node = @paths.node_of(beginning) else return none
+  @shelf.held.get(node)
 }

@@ -25,7 +25,22 @@ pub fn Paths.child(self, parent: Node, step: Step) -> Node? {
   (try @edges.position(edge)) + 1
 }
 
-pub fn Paths.child_or_add(edit self, parent: Node, step: Step) -> Node {
+// Adds a sequence, and returns the node that each of its steps leads to.
+pub fn Paths.add(edit self, steps: [Step]) -> List<Node> {
+  claim @grew_from(old self)
+
+  var path = List<Node>(), node = root
+  for step in steps {
+    invariant @grew_from(old self) and node < @node_count()
+
+    node = @child_or_add(node, step)
+    path.push(node)
+  }
+
+  path
+}
+
+fn Paths.child_or_add(edit self, parent: Node, step: Step) -> Node {
   require parent < @node_count()
   claim @child(parent, step) == result and result < @node_count()
   claim @grew_from(old self)

@@ -1,11 +1,5 @@
 type Letter = a | b | c
 
-fn Paths.add(edit self, steps: [Step]) -> Node {
-  var node = root
-  for step in steps { node = @child_or_add(node, step) }
-  node
-}
-
 test "sequences share the nodes of the beginning that they share" {
   var paths = Paths<Text>.new()
   _ = paths.add(["load", "blur", "crop"])
