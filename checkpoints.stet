@@ -58,6 +58,8 @@ pub type Trie<Step: Key + Copy + Owned, State: Owned> {
   shelf: Shelf<State>,
 }
   claim every node, _ in @shelf.held { node < @paths.node_count() }
+  // Just the unpinned states are in line to be dropped.
+  claim every node: Node { @ledger.ranking.size_of(node) == @shelf.droppable_size(node) }
 
 // The budget is in the same unit as the states' sizes, such as bytes.
 pub fn Trie.new(budget: Size) -> Trie<Step, State> {
@@ -154,7 +156,13 @@ pub fn Trie.offer(
   shortfall = @shelf.used + size - @shelf.budget
   victims = @ledger.admit(node, size, pinned, shortfall) else return :not_worth_it(state)
   var dropped = List<Dropped<Step, State>>()
-  for victim in victims {
+  for at, victim in victims {
+    invariant every i, other in victims { @shelf.held.has(other.node) == (i >= at) }
+    invariant every other: Node {
+      identical(@shelf.held.get(other), (old @shelf).held.get(other))
+        or (ledger.is_among(other, victims) and not @shelf.held.has(other))
+    }
+
     dropped.push(Dropped {
       beginning: @paths.steps_to(victim.node),
       state: @shelf.remove(victim.node),

@@ -30,13 +30,17 @@ fn Account.leads_to_saved(self) -> Bool { @is_saved() or not @branches.is_empty(
 
 pub type Ledger {
   accounts: List<Account>,
-  ranking: Ranking = Ranking.new(),
+  pub readonly ranking: Ranking = Ranking.new(),
   total_cost: i128 = 0,
   total_requests: Int = 0,
   arrivals: Size = 0,
 }
 
-pub fn Ledger.new() -> Ledger { Ledger { accounts: [Account { parent: root }] } }
+pub fn Ledger.new() -> Ledger {
+  claim every node: Node { result.ranking.size_of(node) == 0 }
+
+  Ledger { accounts: [Account { parent: root }] }
+}
 
 pub fn Ledger.cost(self, node: Node) -> Cost { @accounts[node].cost }
 
@@ -57,6 +61,7 @@ pub fn Ledger.can_count(self, replaced: [Cost], costs: [Cost], requests: Size) -
 // leaves out the root, and may end with nodes that are new to the ledger.
 pub fn Ledger.record(edit self, path: [Node], costs: [Cost], requests: Size) {
   require path.size == costs.size
+  claim @ranking.same_members(old @ranking)
 
   var end = root
   for node in path {
@@ -79,6 +84,16 @@ pub fn Ledger.admit(
   is_pinned: Bool,
   shortfall: Int,
 ) -> List<Candidate>? {
+  proved require @ranking.size_of(node) == 0
+  claim if is_pinned or shortfall <= 0 { result is not none }
+  claim if result is none { @ranking.same_members(old @ranking) }
+  claim if result is some(dropped) {
+    took_out(old @ranking, @ranking, dropped, node)
+      and @ranking.size_of(node) == if is_pinned { 0 } else { size }
+  }
+
+  claim if result is some(dropped) and shortfall <= 0 { dropped.is_empty() }
+
   @accounts[node].arrival = @arrivals
   @arrivals += 1
   @save(node)
@@ -86,6 +101,10 @@ pub fn Ledger.admit(
 
   var victims = List<Candidate>(), freed = 0
   while freed < shortfall {
+    invariant took_out(old @ranking, @ranking, victims, node)
+    invariant @ranking.size_of(node) == if is_pinned { 0 } else { size }
+    invariant freed >= 0 and (shortfall > 0 or victims.is_empty())
+
     victim = @ranking.first() else panic("the ranked states take up at least the shortfall")
     @drop(victim.node)
     if victim.node == node {
@@ -101,7 +120,22 @@ pub fn Ledger.admit(
 }
 
 fn Ledger.restore(edit self, victims: [Candidate]) {
-  for victim in victims {
+  proved require are_distinct(victims)
+  proved require every victim in victims { @ranking.size_of(victim.node) == 0 }
+  claim every victim in victims { @ranking.size_of(victim.node) == victim.size }
+  claim every node: Node {
+    is_among(node, victims) or @ranking.size_of(node) == (old @ranking).size_of(node)
+  }
+
+  for at, victim in victims {
+    invariant every i, other in victims {
+      @ranking.size_of(other.node) == if i < at { other.size } else { 0 }
+    }
+
+    invariant every node: Node {
+      is_among(node, victims) or @ranking.size_of(node) == (old @ranking).size_of(node)
+    }
+
     @save(victim.node)
     @rank(victim.node, victim.size)
   }
@@ -109,6 +143,9 @@ fn Ledger.restore(edit self, victims: [Candidate]) {
 
 // Lets a saved state be dropped, unless that would free nothing.
 pub fn Ledger.rank(edit self, node: Node, size: Size) {
+  proved require @ranking.size_of(node) == 0
+  claim @ranking.size_of(node) == size and @ranking.same_but_for(old @ranking, node)
+
   if size == 0 { return }
   @ranking.add(Candidate { node, rework: @rework(node), size, arrival: @accounts[node].arrival })
 }
@@ -118,6 +155,8 @@ pub fn Ledger.unrank(edit self, node: Node) { @ranking.remove(node) }
 
 // Notes that a state is now saved at a node that had none.
 fn Ledger.save(edit self, node: Node) {
+  claim @ranking.same_members(old @ranking)
+
   redo_cost = @cost_since_saved(node)
   @link_branch(node)
   @accounts[node].redo_cost = redo_cost
@@ -127,6 +166,8 @@ fn Ledger.save(edit self, node: Node) {
 
 // Notes that a node's saved state is gone.
 pub fn Ledger.drop(edit self, node: Node) {
+  claim @ranking.size_of(node) == 0 and @ranking.same_but_for(old @ranking, node)
+
   redo_cost = @accounts[node].redo_cost.take() else panic("only a saved state is dropped")
   @ranking.remove(node)
   @unlink_branch(node)
@@ -136,8 +177,12 @@ pub fn Ledger.drop(edit self, node: Node) {
 
 // The changes are carried down the path together, so that each saved state is visited once.
 fn Ledger.set_costs(edit self, path: [Node], costs: [Cost]) {
+  claim @ranking.same_members(old @ranking)
+
   var change = 0
   for at, node in path {
+    invariant @ranking.same_members(old @ranking)
+
     step_change = costs[at] - replace(edit @accounts[node].cost, costs[at])
     @total_cost += step_change
     change += step_change
@@ -164,8 +209,12 @@ fn Ledger.cost_since_saved(self, end: Node) -> Int {
 
 // Changes the demand from a node up to the saved state that its requests resume from.
 fn Ledger.add_demand(edit self, start: Node, change: Int) {
+  claim @ranking.same_members(old @ranking)
+
   var node = start
   loop {
+    invariant @ranking.same_members(old @ranking)
+
     @accounts[node].demand += change
     if @accounts[node].is_saved() { return @ranking.set_rework(node, @rework(node)) }
     if node == root { return }
@@ -174,6 +223,8 @@ fn Ledger.add_demand(edit self, start: Node, change: Int) {
 }
 
 fn Ledger.add_redo_cost(edit self, node: Node, change: Int) {
+  claim @ranking.same_members(old @ranking)
+
   edit redo_cost = @accounts[node].redo_cost else panic("only a saved state has a redo cost")
   redo_cost += change
   @ranking.set_rework(node, @rework(node))
@@ -181,8 +232,12 @@ fn Ledger.add_redo_cost(edit self, node: Node, change: Int) {
 
 // Changes the redo cost of the nearest saved states beneath a node, on all but a skipped branch.
 fn Ledger.add_redo_cost_beneath(edit self, top: Node, change: Int, skipped: Node? = none) {
+  claim @ranking.same_members(old @ranking)
+
   var pending = @accounts[top].branches.filter(branch => branch != skipped)
   while pending.pop() is some(node) {
+    invariant @ranking.same_members(old @ranking)
+
     if @accounts[node].is_saved() {
       @add_redo_cost(node, change)
     } else {
@@ -213,4 +268,30 @@ fn Ledger.unlink_branch(edit self, end: Node) {
     if @accounts[parent].branches.get(at) is some(moved) { @accounts[moved].branch_at = at }
     node = parent
   }
+}
+
+pub spec fn is_among(node: Node, victims: [Candidate]) -> Bool {
+  any victim in victims { victim.node == node }
+}
+
+pub spec fn are_distinct(victims: [Candidate]) -> Bool {
+  every j in 0..victims.size {
+    every i in 0..j { victims[i].node != victims[j].node }
+  }
+}
+
+// The victims were ranked and no longer are. Apart from them, only the newcomer may have changed.
+pub spec fn took_out(
+  before: Ranking,
+  after: Ranking,
+  victims: [Candidate],
+  newcomer: Node,
+) -> Bool {
+  are_distinct(victims)
+    and (every victim in victims {
+      before.size_of(victim.node) == victim.size and after.size_of(victim.node) == 0
+    })
+    and every node: Node {
+      node == newcomer or is_among(node, victims) or after.size_of(node) == before.size_of(node)
+    }
 }

@@ -25,7 +25,7 @@ pub fn Shelf.put(edit self, node: Node, take state: State, size: Size, is_pinned
 }
 
 pub fn Shelf.remove(edit self, node: Node) -> State {
-  require @held.has(node) and not @held[node].is_pinned
+  proved require @held.has(node) and not @held[node].is_pinned
 
   held = @held.swap_remove(node) else panic("the state is held")
   @used -= held.size
@@ -38,4 +38,9 @@ pub fn Shelf.set_pinned(edit self, node: Node, is_pinned: Bool) {
   edit held = @held[node]
   held.is_pinned = is_pinned
   if is_pinned { @pinned_size += held.size } else { @pinned_size -= held.size }
+}
+
+// What dropping a node's state would free. That's 0 if it has none, or if that's pinned.
+pub spec fn Shelf.droppable_size(self, node: Node) -> Int {
+  if @held.get(node) is some(held) and not held.is_pinned { held.size } else { 0 }
 }
