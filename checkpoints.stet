@@ -60,6 +60,13 @@ pub type Trie<Step: Key + Copy + Owned, State: Owned> {
   claim every node, _ in @shelf.held { node < @paths.node_count() }
   // Just the unpinned states are in line to be dropped.
   claim every node: Node { @ledger.ranking.size_of(node) == @shelf.droppable_size(node) }
+  claim every method { @budget() == (old self).budget() }
+  // A pinned state stays as it is until it's unpinned.
+  claim every pub method except [unpin] {
+    every node, held in (old @shelf).held {
+      if held.is_pinned { @shelf.held.get(node) is some(now) and identical(now, held) }
+    }
+  }
 
 // The budget is in the same unit as the states' sizes, such as bytes.
 pub fn Trie.new(budget: Size) -> Trie<Step, State> {
@@ -72,12 +79,16 @@ pub fn Trie.new(budget: Size) -> Trie<Step, State> {
 pub fn Trie.budget(self) -> Size { @shelf.budget }
 
 // Returns the total size of the saved states.
-pub fn Trie.used(self) -> Size { @shelf.used }
+pub fn Trie.used(self) -> Size {
+  claim result <= @budget()
+
+  @shelf.used
+}
 
 // Adds a sequence with the cost of each step, and counts a request for it. A step that was recorded
 // before, after the same beginning, takes the new cost. To correct costs only, pass `requests: 0`.
 pub fn Trie.record(edit self, steps: [Step], costs: [Cost], requests: Size = 1) fails Problem {
-  claim every other: List<Step> { identical(@held_at(other), (old self).held_at(other)) } by {
+  claim every other: List<Step> { @holds_the_same(old self, other) } by {
     paths.nodes_are_kept(old @paths, @paths, other)
   }
 
@@ -145,6 +156,36 @@ pub fn Trie.offer(
   size: Size,
   pinned: Bool = false,
 ) -> Outcome<Step, State> fails Problem {
+  spec before = old self
+
+  claim fails == (@paths.node_of(beginning) is none)
+  claim if succeeds {
+    match result {
+      :saved(_) => before.held_at(beginning) is none and @holds(beginning, old state, size, pinned)
+      :already_held(back) => identical(back, old state)
+        and before.held_at(beginning) is some(held)
+        and @holds(beginning, held.state, held.size, held.is_pinned or pinned)
+      :not_worth_it(back) | :no_room(back) =>
+        identical(back, old state) and identical(@shelf, before.shelf)
+    }
+  } else {
+    identical(@shelf, before.shelf)
+  }
+
+  // While there's room, a state is taken and none is dropped.
+  claim if succeeds and before.held_at(beginning) is none and before.used() + size <= @budget() {
+    result is :saved([]) and @used() == before.used() + size
+  }
+
+  // Any other state is as it was, or else it wasn't pinned and has gone.
+  claim every other: List<Step> {
+    other == beginning
+      or @holds_the_same(before, other)
+      or (@held_at(other) is none and before.held_at(other)?.is_pinned == false)
+  } by {
+    paths.one_beginning_each(@paths, beginning, other)
+  }
+
   node = @paths.find(beginning) else fail :not_recorded
   if @shelf.held.has(node) {
     if pinned { @set_pinned(node, true) }
@@ -157,6 +198,8 @@ pub fn Trie.offer(
   victims = @ledger.admit(node, size, pinned, shortfall) else return :not_worth_it(state)
   var dropped = List<Dropped<Step, State>>()
   for at, victim in victims {
+    invariant at > 0 or @shelf.used == before.shelf.used
+    invariant dropped.size == at
     invariant every i, other in victims { @shelf.held.has(other.node) == (i >= at) }
     invariant every other: Node {
       identical(@shelf.held.get(other), (old @shelf).held.get(other))
@@ -176,17 +219,46 @@ pub fn Trie.offer(
 // Keeps the state that's saved for this beginning until `unpin`. Pins aren't counted, so one
 // `unpin` undoes any number of them.
 pub fn Trie.pin(edit self, beginning: [Step]) fails Problem {
+  claim match (old self).held_at(beginning) {
+    some(held) => succeeds and @holds(beginning, held.state, held.size, true)
+    none => fails and @held_at(beginning) is none
+  }
+
+  claim every other: List<Step> { other == beginning or @holds_the_same(old self, other) } by {
+    paths.one_beginning_each(@paths, beginning, other)
+  }
+
   @set_pinned(@saved_node(beginning) else fail :not_saved, true)
 }
 
 // Lets the state that's saved for this beginning be dropped again.
 pub fn Trie.unpin(edit self, beginning: [Step]) fails Problem {
+  claim match (old self).held_at(beginning) {
+    some(held) => succeeds and @holds(beginning, held.state, held.size, false)
+    none => fails and @held_at(beginning) is none
+  }
+
+  claim every other: List<Step> { other == beginning or @holds_the_same(old self, other) } by {
+    paths.one_beginning_each(@paths, beginning, other)
+  }
+
   @set_pinned(@saved_node(beginning) else fail :not_saved, false)
 }
 
 // Takes out the state that's saved for exactly this beginning, if there is one. It fails if that's
 // pinned.
 pub fn Trie.remove(edit self, beginning: [Step]) -> State? fails Problem {
+  claim match (old self).held_at(beginning) {
+    some(held) if held.is_pinned => fails and @holds_the_same(old self, beginning)
+    some(held) => succeeds and result is some(state) and identical(state, held.state)
+    none => succeeds and result is none
+  }
+
+  claim if succeeds { @held_at(beginning) is none }
+  claim every other: List<Step> { other == beginning or @holds_the_same(old self, other) } by {
+    paths.one_beginning_each(@paths, beginning, other)
+  }
+
   node = try @paths.find(beginning)
   if (try @shelf.held.get(node)).is_pinned { fail :pinned }
 
@@ -223,4 +295,13 @@ fn Trie.set_pinned(edit self, node: Node, is_pinned: Bool) {
 spec fn Trie.held_at(self, beginning: [Step]) -> read Held<State>? {
   node = @paths.node_of(beginning) else return none
   @shelf.held.get(node)
+}
+
+spec fn Trie.holds(self, beginning: [Step], state: State, size: Size, is_pinned: Bool) -> Bool {
+  held = @held_at(beginning) else return false
+  identical(held.state, state) and held.size == size and held.is_pinned == is_pinned
+}
+
+spec fn Trie.holds_the_same(self, before: Trie<Step, State>, beginning: [Step]) -> Bool {
+  identical(@held_at(beginning), before.held_at(beginning))
 }
