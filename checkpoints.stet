@@ -198,7 +198,7 @@ pub fn Trie.offer(
   victims = @ledger.admit(node, size, pinned, shortfall) else return :not_worth_it(state)
   var dropped = List<Dropped<Step, State>>()
   for at, victim in victims {
-    invariant at > 0 or @shelf.used == before.shelf.used
+    invariant @shelf.used == before.shelf.used - victims[..at].sum(gone => gone.size)
     invariant dropped.size == at
     invariant every i, other in victims { @shelf.held.has(other.node) == (i >= at) }
     invariant every other: Node {

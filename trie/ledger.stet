@@ -92,6 +92,7 @@ pub fn Ledger.admit(
       and @ranking.size_of(node) == if is_pinned { 0 } else { size }
   }
 
+  claim if result is some(dropped) { dropped.sum(victim => victim.size) >= shortfall }
   claim if result is some(dropped) and shortfall <= 0 { dropped.is_empty() }
 
   @accounts[node].arrival = @arrivals
@@ -103,6 +104,7 @@ pub fn Ledger.admit(
   while freed < shortfall {
     invariant took_out(old @ranking, @ranking, victims, node)
     invariant @ranking.size_of(node) == if is_pinned { 0 } else { size }
+    invariant freed == victims.sum(each => each.size)
     invariant freed >= 0 and (shortfall > 0 or victims.is_empty())
 
     victim = @ranking.first() else panic("the ranked states take up at least the shortfall")

@@ -17,7 +17,7 @@ pub type Shelf<State: Owned> {
 pub fn Shelf.new(budget: Size) -> Shelf<State> { Shelf { budget, held: Map() } }
 
 pub fn Shelf.put(edit self, node: Node, take state: State, size: Size, is_pinned: Bool) {
-  require not @held.has(node), @used + size <= @budget
+  proved require not @held.has(node), @used + size <= @budget
 
   @held[node] = Held { state, size, is_pinned }
   @used += size
