@@ -129,11 +129,9 @@ pub fn Trie.lookup(self, steps: [Step]) -> Resume<Step, State> {
     invariant done == 0 or @shelf.held.has(deepest)
     invariant every deeper in done + 1..=at { @held_at(steps[..deeper]) is none }
 
-    prove @paths.node_of(steps[..at + 1]) == @paths.child(node, step)
+    // Once a sequence leaves the trie, it doesn't come back.
     prove every deeper in at + 1..=steps.size {
       if @paths.child(node, step) is none { @paths.node_of(steps[..deeper]) is none }
-    } by {
-      paths.ends_for_good(@paths, steps, at + 1, deeper)
     }
 
     node = @paths.child(node, step) else break

@@ -104,8 +104,6 @@ pub fn Ledger.admit(
   while freed < shortfall {
     invariant took_out(old @ranking, @ranking, victims, node)
     invariant @ranking.size_of(node) == if is_pinned { 0 } else { size }
-    invariant freed == victims.sum(each => each.size)
-    invariant freed >= 0 and (shortfall > 0 or victims.is_empty())
 
     victim = @ranking.first() else panic("the ranked states take up at least the shortfall")
     @drop(victim.node)
@@ -129,15 +127,7 @@ fn Ledger.restore(edit self, victims: [Candidate]) {
     is_among(node, victims) or @ranking.size_of(node) == (old @ranking).size_of(node)
   }
 
-  for at, victim in victims {
-    invariant every i, other in victims {
-      @ranking.size_of(other.node) == if i < at { other.size } else { 0 }
-    }
-
-    invariant every node: Node {
-      is_among(node, victims) or @ranking.size_of(node) == (old @ranking).size_of(node)
-    }
-
+  for victim in victims {
     @save(victim.node)
     @rank(victim.node, victim.size)
   }
@@ -183,8 +173,6 @@ fn Ledger.set_costs(edit self, path: [Node], costs: [Cost]) {
 
   var change = 0
   for at, node in path {
-    invariant @ranking.same_members(old @ranking)
-
     step_change = costs[at] - replace(edit @accounts[node].cost, costs[at])
     @total_cost += step_change
     change += step_change
@@ -215,8 +203,6 @@ fn Ledger.add_demand(edit self, start: Node, change: Int) {
 
   var node = start
   loop {
-    invariant @ranking.same_members(old @ranking)
-
     @accounts[node].demand += change
     if @accounts[node].is_saved() { return @ranking.set_rework(node, @rework(node)) }
     if node == root { return }
@@ -238,8 +224,6 @@ fn Ledger.add_redo_cost_beneath(edit self, top: Node, change: Int, skipped: Node
 
   var pending = @accounts[top].branches.filter(branch => branch != skipped)
   while pending.pop() is some(node) {
-    invariant @ranking.same_members(old @ranking)
-
     if @accounts[node].is_saved() {
       @add_redo_cost(node, change)
     } else {

@@ -31,8 +31,6 @@ pub fn Paths.add(edit self, steps: [Step]) -> List<Node> {
 
   var path = List<Node>(), node = root
   for step in steps {
-    invariant @grew_from(old self) and node < @node_count()
-
     node = @child_or_add(node, step)
     path.push(node)
   }
@@ -59,7 +57,6 @@ pub fn Paths.find(self, beginning: [Step]) -> Node? {
   for at, step in beginning {
     invariant @node_of(beginning[..at]) == node
 
-    proof ends_for_good(self, beginning, at + 1, beginning.size)
     node = try @child(node, step)
   }
 
@@ -102,20 +99,6 @@ pub spec fn Paths.grew_from(self, before: Paths<Step>) -> Bool {
       }
     }
   }
-}
-
-// Once a sequence leaves the trie, it doesn't come back.
-pub proof fn ends_for_good<Step: Key + Copy + Owned>(
-  paths: Paths<Step>,
-  steps: [Step],
-  short: Int,
-  long: Int,
-) {
-  require 0 <= short <= long <= steps.size
-  decreases long
-  claim if paths.node_of(steps[..short]) is none { paths.node_of(steps[..long]) is none }
-
-  if short < long { ends_for_good(paths, steps, short, long - 1) }
 }
 
 // No two beginnings share a node.

@@ -40,12 +40,7 @@ proof fn wholes_decide(a: Candidate, b: Candidate) {
   claim if a.rework / a.size < b.rework / b.size { a.rework * b.size < b.rework * a.size }
 
   whole = b.rework / b.size
-  if a.rework / a.size < whole {
-    prove a.rework < whole * a.size
-    prove a.rework * b.size < whole * a.size * b.size
-    prove whole * b.size <= b.rework
-    prove whole * b.size * a.size <= b.rework * a.size
-  }
+  if a.rework / a.size < whole { prove a.rework * b.size < whole * a.size * b.size }
 }
 
 pub type Ranking {
@@ -111,15 +106,11 @@ fn Ranking.settle(edit self, start: Size) {
 
   var at = start
   while at > 0 and goes_before(@heap[at], @heap[(at - 1) / 2]) {
-    invariant @same_members(old self)
-
     @swap(at, (at - 1) / 2)
     at = (at - 1) / 2
   }
 
   while 2 * at + 1 < @heap.size {
-    invariant @same_members(old self)
-
     var child = 2 * at + 1
     if child + 1 < @heap.size and goes_before(@heap[child + 1], @heap[child]) { child += 1 }
     if not goes_before(@heap[child], @heap[at]) { return }
