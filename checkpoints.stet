@@ -28,8 +28,9 @@ Problem is Shown {
 }
 
 // Where to resume a sequence. `state` is what its first `done` steps led to. If no state is held on
-// its way, that's none, and all the steps remain.
-pub data Resume<Step, State> { state: read State?, done: Size, remaining: [Step] }
+// its way, that's none, and all the steps remain. Those are a copy, so that a caller can offer
+// states while it loops over them.
+pub data Resume<Step, State> { state: read State?, done: Size, remaining: List<Step> }
 
 // A state that was dropped to make room. It's handed back, in case there's a file to delete.
 pub data Dropped<Step, State> { beginning: List<Step>, state: State }

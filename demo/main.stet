@@ -17,13 +17,14 @@ fn run(edit trie: Trie<Step, Text>, steps: [Step]) {
   trie.record(steps, steps.map(step => step.seconds))
 
   resume = trie.lookup(steps)
-  var image: Text = resume.state else "photo"
+  var image: Text = resume.state else "photo", done = resume.done
   work = resume.remaining.sum(step => step.seconds)
   Console.print("{names(steps)}: {work}s of {steps.sum(step => step.seconds)}s, from {image}")
 
-  for at in resume.done..steps.size {
-    image = apply(steps[at], image)
-    if trie.offer(steps[..at + 1], image, steps[at].megabytes) is :saved(dropped) {
+  for step in resume.remaining {
+    image = apply(step, image)
+    done += 1
+    if trie.offer(steps[..done], image, step.megabytes) is :saved(dropped) {
       Console.print("  saved {image}")
       for gone in dropped { Console.print("    in place of {gone.state}") }
     }
