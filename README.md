@@ -2,3 +2,82 @@
 
 A trie of step sequences that keeps saved states at the points where they spare the most rework,
 within a size budget, and says where to resume.
+
+## Using it
+Add the package with `stet add PATH/TO/THIS/FOLDER local/checkpoints`.
+
+```stet
+import local/checkpoints { Trie }
+
+fn main() {
+  // Steps and states are both Text here, and the budget is 100.
+  var trie = Trie<Text, Text>.new(100)
+  trie.record(["decode", "denoise", "crop"], [4, 30, 1])
+  _ = trie.offer(["decode"], "decoded.raw", 60)
+
+  // There's no room for both, and the deeper state spares more.
+  if trie.offer(["decode", "denoise"], "denoised.raw", 60) is :saved(dropped) {
+    for gone in dropped { Console.print("delete {gone.state}") }  // delete decoded.raw
+  }
+
+  steps: List<Text> = ["decode", "denoise", "sharpen"]
+  resume = trie.lookup(steps)
+  Console.print("from {resume.state else "the start"}")  // from denoised.raw
+  Console.print("run {resume.remaining.join(", ")}")  // run sharpen
+}
+```
+
+demo/main.stet is a whole pipeline to start from. A step can be any value that could be a Map's
+key. It has to hold every setting and input that affects its result, so make the source image part
+of the first step. A state can be the data, or a handle such as a file's name. The trie never copies
+one, and hands back each that it declines or drops. Costs and sizes are whole numbers from 0 up, in
+units that you choose.
+
+| Call | What it does |
+|-|-|
+| `record(steps, costs, requests = 1)` | Adds a sequence and counts requests for it. A step keeps its latest cost, and `requests: 0` only corrects costs. |
+| `lookup(steps)` | Returns the deepest `state` on the way, how many steps are `done`, and those `remaining`. It counts no request. |
+| `offer(beginning, state, size, pinned = false)` | Offers the state for a beginning of a recorded sequence. The result is `:saved(dropped)`, `:already_held(state)`, `:not_worth_it(state)` or `:no_room(state)`. |
+| `pin(beginning)`, `unpin(beginning)` | Keeps a saved state from being dropped, or lets it be. A pinned state still counts against the budget. |
+| `remove(beginning)` | Takes out an unpinned state, as you would to replace it. |
+| `checkpoint(beginning)` | Returns a saved state's size, the rework that it spares, and whether it's pinned. |
+| `known_costs(steps)` | Returns the recorded costs, so that a run can record steps that it skipped. |
+| `saved_beginnings()`, `used()`, `budget()` | Say what's held. |
+
+## What gets dropped
+A state's worth is
+
+    requests that would resume from it × cost of the steps since the saved state above it ÷ size
+
+While space is short, the unpinned state of least worth is dropped, and its neighbors are weighed
+again. An offered state is weighed with the others. If its own turn comes, it's declined and nothing
+is dropped. The rule is greedy, so it may miss the best possible set of states.
+
+## What's proved
+- A lookup's state is the one that was saved for an exact beginning of the sequence, the remaining
+  steps are all the rest, and no deeper state is held.
+- The sizes of the saved states never add up to more than the budget.
+- A pinned state stays as it is until it's unpinned.
+- A state that fits, for a recorded beginning that has none, is saved and nothing is dropped.
+- An offer that's not worth it, or has no room, leaves every state as it was. So does recording.
+- Two worths are compared without rounding.
+
+These are about calls that return, and are proved for the step and state types of the demo and the
+benchmark.
+
+## What's only tested
+- That each worth is up to date, and that the state of least worth is the one to go.
+- That no more are dropped once there's room, and that each dropped state is handed back.
+- Which offers are declined when space is short.
+- That every call ends and none panics. The indexes and sums that aren't proved are checked at run
+  time.
+
+tests/model.tests checks these against a slow model, which reruns every request without each state.
+
+## Speed
+A call takes time for each step that it's given. Saving, declining or dropping a state, or changing
+a step's cost, also takes time for each of the nearest saved states beneath it. In bench/main.stet,
+a million runs of 12 steps, with their lookups and offers, take 30 to 45 microseconds each and
+440 MB in all. An offer just above 100,000 saved states takes 6 to 9 ms.
+
+Recorded sequences are never forgotten, and their memory isn't counted against the budget.
