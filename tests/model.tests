@@ -1,6 +1,7 @@
 // Compares the trie with a slow model that's written from the spec's words. The model has no trie
 // and keeps no totals. It finds what a loss would add by rerunning every request without the state.
 
+import big { Nat }
 import checkpoints { Checkpoint, Cost, Dropped, Outcome, Trie }
 import random
 
@@ -18,25 +19,32 @@ fn deepest(saved: [Saved], steps: [u8]) -> Saved? {
   saved.filter(one => steps.starts_with(one.beginning)).max_by(one => one.beginning.size)
 }
 
-fn Model.total_work(self, saved: [Saved]) -> Int {
-  var total = 0
+fn Model.total_work(self, saved: [Saved]) -> i128 {
+  var total = i128(0)
   for steps, count in @requests {
     done = deepest(saved, steps)?.beginning.size else 0
-    for end in done + 1..=steps.size { total += count * @costs[steps[..end]] }
+    for end in done + 1..=steps.size { total += i128(count) * @costs[steps[..end]] }
   }
 
   total
 }
 
-fn Model.loss(self, saved: [Saved], lost: Saved) -> Int {
+fn Model.loss(self, saved: [Saved], lost: Saved) -> i128 {
   @total_work(saved.filter(one => one != lost)) - @total_work(saved)
+}
+
+// A loss times a size may not fit in an i128.
+fn times(loss: i128, size: Size) -> Nat {
+  Nat.from_limbs([u64.wrap(loss), u64(loss >> 64)]).mul(Nat.from_u64(u64(size)))
 }
 
 fn Model.next_to_go(self, saved: [Saved]) -> Saved {
   losses =
     saved.filter(one => not one.is_pinned and one.size > 0).map(one => (one, @loss(saved, one)))
   (least, _) = losses.last_where(((one, loss)) => {
-    losses.all(((other, other_loss)) => loss * other.size <= other_loss * one.size)
+    losses.all(
+      ((other, other_loss)) => times(loss, other.size).compare(times(other_loss, one.size)) <= 0
+    )
   }) else panic("something can be dropped")
 
   least
@@ -81,9 +89,20 @@ type Call =
 type Pair { trie: Trie<u8, Int>, model: Model }
 
 fn Pair.record(edit self, steps: [u8], costs: [Cost], requests: Size) {
-  @trie.record(steps, costs, requests)
-  for at, cost in costs { @model.costs[steps[..at + 1]] = cost }
-  @model.requests.get_or_insert(steps, 0) += requests
+  var all_costs = copy @model.costs
+  for at, cost in costs { all_costs[steps[..at + 1]] = cost }
+  total_cost = all_costs.values().sum(cost => i128(cost))
+  total_requests = i128(@model.requests.values().sum()) + requests
+  if max(total_cost, total_requests) > Int.max_value() {
+    expect @trie.record(steps, costs, requests) fails :totals_too_large
+  } else {
+    @trie.record(steps, costs, requests)
+    @model.costs = all_costs
+    @model.requests.get_or_insert(steps, 0) += requests
+  }
+
+  recorded = @model.costs.count((beginning, _) => steps.starts_with(beginning))
+  expect @trie.known_costs(steps).size == recorded
 }
 
 fn Pair.offer(edit self, offered: Saved) {
@@ -175,4 +194,91 @@ test "long and crowded runs agree with the model" {
   var rng = random.new(each(0..20))
   (letters, longest) = each((2, 5), (3, 4), (6, 2))
   compare(5 + rng.below(25), List.filled_by(200, _ => random_call(edit rng, letters, longest)))
+}
+
+const max_size = 1 << 56
+
+// Returns a number up to a limit. It's often at either end, and otherwise has any number of digits.
+fn up_to(edit rng: random.Rng, limit: Int) -> Int {
+  match rng.below(4) {
+    0 => min(rng.below(3), limit)
+    1 => max(limit - rng.below(3), 0)
+    2 => limit >> rng.below(63)
+    else => limit / (1 + rng.below(9))
+  }
+}
+
+// Returns a beginning of a sequence that's been recorded, so that long ones overlap too.
+fn Model.some_beginning(self, edit rng: random.Rng) -> Sequence {
+  steps = rng.choice(@requests.keys()) else return []
+  steps[..rng.below(steps.size + 1)]
+}
+
+// Returns costs that bring the total of all costs to just about its limit, from either side.
+fn Model.costs_near_limit(self, edit rng: random.Rng, steps: [u8]) -> List<Cost> {
+  others = @costs.filter_map((beginning, cost) => {
+    if steps.starts_with(beginning) { none } else { cost }
+  })
+
+  var left = Int.max_value() - others.sum(), costs = List<Cost>()
+  for _ in steps {
+    cost = up_to(edit rng, left)
+    costs.push(cost)
+    left -= cost
+  }
+
+  if not costs.is_empty() and rng.below(4) == 0 {
+    edit cost = costs[rng.below(costs.size)]
+    cost = (cost + left).saturating_add(rng.below(2))
+  }
+
+  rng.shuffle(edit costs)
+  costs
+}
+
+fn Pair.call_near_limits(edit self, edit rng: random.Rng, state: Int) {
+  var steps = @model.some_beginning(edit rng)
+  match rng.below(10) {
+    0..=2 => {
+      for _ in 0..rng.below(16) { steps.push(u8(rng.below(3))) }
+      @record(steps, @model.costs_near_limit(edit rng, steps), up_to(edit rng, max_size))
+    }
+    3 => @set_pinned(steps, rng.below(4) == 0)
+    4 => @remove(steps)
+    else => {
+      size = up_to(edit rng, @model.budget >> rng.below(4))
+      @offer(Saved { beginning: steps, state, size, is_pinned: rng.below(25) == 0 })
+    }
+  }
+}
+
+test "long sequences with numbers near the limits agree with the model" {
+  var rng = random.new(each(0..12))
+  budget = max_size - rng.below(2)
+  var pair = Pair { trie: Trie.new(budget), model: Model { budget } }
+
+  // A call counts at most 2^56 requests, so it takes 128 to reach the limit.
+  for _ in 0..each(0, 122) { pair.record([0, 1, 2], [1, 1, 1], max_size) }
+  for state in 0..100 {
+    pair.call_near_limits(edit rng, state)
+    pair.expect_agreement()
+  }
+}
+
+// The runs above seldom take several siblings away and then change something above the rest.
+test "siblings that come and go agree with the model" {
+  var rng = random.new(each(0..6))
+  var pair = Pair { trie: Trie.new(100), model: Model { budget: 100 } }
+  for state in 0..200 {
+    steps: Sequence = [0, u8(rng.below(2)), u8(rng.below(6)), 0]
+    pair.record(steps, steps.map(_ => Cost(rng.below(50))), rng.below(3))
+    beginning = steps[..max(rng.below(5), rng.below(5))]
+    if rng.below(2) == 0 {
+      pair.remove(beginning)
+    } else {
+      pair.offer(Saved { beginning, state, size: 1, is_pinned: false })
+    }
+
+    pair.expect_agreement()
+  }
 }
