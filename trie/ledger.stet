@@ -158,7 +158,9 @@ fn Ledger.save(edit self, node: Node) {
 
 // Notes that a node's saved state is gone.
 pub fn Ledger.drop(edit self, node: Node) {
-  claim @ranking.size_of(node) == 0 and @ranking.same_but_for(old @ranking, node)
+  claim every other: Node {
+    @ranking.size_of(other) == if other == node { 0 } else { (old @ranking).size_of(other) }
+  }
 
   redo_cost = @accounts[node].redo_cost.take() else panic("only a saved state is dropped")
   @ranking.remove(node)

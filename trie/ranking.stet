@@ -13,8 +13,28 @@ pub data Candidate {
 // Whether `a` is dropped before `b`. In a tie the newer state goes, so that equals don't keep
 // pushing each other out before any is used.
 fn goes_before(a: Candidate, b: Candidate) -> Bool {
+  claim if result { is_worth_at_most(a, b) } else { is_worth_at_most(b, a) }
+
   order = compare_worth(a, b)
   order < 0 or (order == 0 and a.arrival > b.arrival)
+}
+
+pub spec fn is_worth_at_most(a: Candidate, b: Candidate) -> Bool {
+  opaque
+  a.rework * b.size <= b.rework * a.size
+}
+
+proof fn worths_chain(a: Candidate, b: Candidate, c: Candidate) {
+  about is_worth_at_most(a, b), is_worth_at_most(b, c)
+  claim if is_worth_at_most(a, b) and is_worth_at_most(b, c) { is_worth_at_most(a, c) }
+
+  unfold is_worth_at_most(a, b)
+  unfold is_worth_at_most(b, c)
+  unfold is_worth_at_most(a, c)
+  if is_worth_at_most(a, b) and is_worth_at_most(b, c) {
+    prove a.rework * b.size * c.size <= b.rework * a.size * c.size
+    prove b.rework * c.size * a.size <= c.rework * b.size * a.size
+  }
 }
 
 // Below this, a rework times any size fits in an i128.
@@ -43,99 +63,156 @@ proof fn wholes_decide(a: Candidate, b: Candidate) {
   if a.rework / a.size < whole { prove a.rework * b.size < whole * a.size * b.size }
 }
 
-pub type Ranking {
-  heap: List<Candidate> = [],
+pub type Ranking { heap: Slots = Slots {} }
+  claim @heap.is_ordered()
+
+// The heap itself, which is out of order partway through a change.
+type Slots {
+  items: List<Candidate> = [],
   positions: List<Size?> = [],  // Where each node is in the heap.
 }
-  claim every at, candidate in @heap {
+  claim every at, candidate in @items {
     candidate.node < @positions.size and @positions[candidate.node] == at
   }
   claim every node, position in @positions {
-    if position is some(at) { at < @heap.size and @heap[at].node == node }
+    if position is some(at) { at < @items.size and @items[at].node == node }
   }
 
 pub fn Ranking.new() -> Ranking {
-  claim every node: Node { result.size_of(node) == 0 }
+  claim every node: Node { result.get(node) is none }
 
   Ranking {}
 }
 
 // Returns the state that's the next to go.
 pub fn Ranking.first(self) -> Candidate? {
-  claim if result is some(first) { @size_of(first.node) == first.size }
+  claim if result is some(first) { @get(first.node) == first }
+  claim every node: Node {
+    if @get(node) is some(other) { result is some(first) and is_worth_at_most(first, other) }
+  } by {
+    if node < @heap.positions.size and @heap.positions[node] is some(at) { top_is_least(@heap, at) }
+  }
 
-  @heap.first()
+  @heap.items.first()
 }
 
 // Adds a node that isn't ranked yet.
 pub fn Ranking.add(edit self, candidate: Candidate) {
-  proved require @size_of(candidate.node) == 0
-  claim @size_of(candidate.node) == candidate.size and @same_but_for(old self, candidate.node)
+  proved require @get(candidate.node) is none
+  claim @get(candidate.node) == candidate and @same_but_for(old self, candidate.node)
 
-  if candidate.node >= @positions.size { @positions.grow_to(candidate.node + 1, none) }
-  @positions[candidate.node] = @heap.size
-  @heap.push(candidate)
-  @settle(@heap.size - 1)
+  if candidate.node >= @heap.positions.size { @heap.positions.grow_to(candidate.node + 1, none) }
+  @heap.positions[candidate.node] = @heap.items.size
+  @heap.items.push(candidate)
+  @heap.settle(@heap.items.size - 1)
 }
 
 // Takes a node out, if it's ranked.
 pub fn Ranking.remove(edit self, node: Node) {
-  claim @size_of(node) == 0 and @same_but_for(old self, node)
+  claim @get(node) is none and @same_but_for(old self, node)
 
-  at = @position(node) else return
-  @swap(at, @heap.size - 1)
-  _ = @heap.pop()
-  @positions[node] = none
-  if at < @heap.size { @settle(at) }
+  at = @heap.position(node) else return
+  @heap.swap(at, @heap.items.size - 1)
+  _ = @heap.items.pop()
+  @heap.positions[node] = none
+  if at < @heap.items.size { @heap.settle(at) }
 }
 
 // Changes a node's rework, if it's ranked.
 pub fn Ranking.set_rework(edit self, node: Node, rework: i128) {
-  claim @same_members(old self)
+  require rework >= 0
+  claim @same_but_for(old self, node)
+  claim match (old self).get(node) {
+    some(was) => @get(node) == Candidate { ..was, rework }
+    none => @get(node) is none
+  }
 
-  at = @position(node) else return
-  @heap[at].rework = rework
-  @settle(at)
+  at = @heap.position(node) else return
+  @heap.items[at].rework = rework
+  @heap.settle(at)
 }
 
-fn Ranking.position(self, node: Node) -> Size? { try @positions.get(node) }
+fn Slots.position(self, node: Node) -> Size? { try @positions.get(node) }
 
 // Moves the one candidate that may be out of order up or down to its place.
-fn Ranking.settle(edit self, start: Size) {
-  claim @same_members(old self)
+fn Slots.settle(edit self, start: Size) {
+  proved require start < @items.size and @is_ordered_around(start)
+  claim @is_ordered() and @same_candidates(old self)
 
   var at = start
-  while at > 0 and goes_before(@heap[at], @heap[(at - 1) / 2]) {
+  while at > 0 and goes_before(@items[at], @items[(at - 1) / 2]) {
+    invariant 0 <= at < @items.size and @is_ordered_around(at) and @same_candidates(old self)
+
     @swap(at, (at - 1) / 2)
     at = (at - 1) / 2
   }
 
-  while 2 * at + 1 < @heap.size {
+  while 2 * at + 1 < @items.size {
+    invariant 0 <= at < @items.size and @is_ordered_around(at) and @same_candidates(old self)
+    invariant at == 0 or is_worth_at_most(@items[(at - 1) / 2], @items[at])
+
     var child = 2 * at + 1
-    if child + 1 < @heap.size and goes_before(@heap[child + 1], @heap[child]) { child += 1 }
-    if not goes_before(@heap[child], @heap[at]) { return }
+    if child + 1 < @items.size and goes_before(@items[child + 1], @items[child]) { child += 1 }
+    if not goes_before(@items[child], @items[at]) { return }
     @swap(at, child)
     at = child
   }
 }
 
-fn Ranking.swap(edit self, a: Size, b: Size) {
-  claim @same_members(old self)
+fn Slots.swap(edit self, a: Size, b: Size) {
+  proved require a < @items.size and b < @items.size
+  claim @items == (old @items).swapped(a, b) and @same_candidates(old self)
 
-  @heap.swap(a, b)
-  @positions[@heap[a].node] = a
-  @positions[@heap[b].node] = b
+  @items.swap(a, b)
+  @positions[@items[a].node] = a
+  @positions[@items[b].node] = b
 }
+
+spec fn Slots.get(self, node: Node) -> Candidate? {
+  if node < @positions.size and @positions[node] is some(at) { @items[at] } else { none }
+}
+
+// A node's candidate, if it's ranked.
+pub spec fn Ranking.get(self, node: Node) -> Candidate? { @heap.get(node) }
 
 // The size of a node's state, or 0 if it isn't ranked.
 pub spec fn Ranking.size_of(self, node: Node) -> Int {
-  if node < @positions.size and @positions[node] is some(at) { @heap[at].size } else { 0 }
+  if @get(node) is some(candidate) { candidate.size } else { 0 }
 }
 
 pub spec fn Ranking.same_members(self, before: Ranking) -> Bool {
   every node: Node { @size_of(node) == before.size_of(node) }
 }
 
+spec fn Slots.same_candidates(self, before: Slots) -> Bool {
+  every node: Node { @get(node) == before.get(node) }
+}
+
 pub spec fn Ranking.same_but_for(self, before: Ranking, changed: Node) -> Bool {
-  every node: Node { node == changed or @size_of(node) == before.size_of(node) }
+  every node: Node { node == changed or @get(node) == before.get(node) }
+}
+
+// No candidate is worth less than its parent in the heap.
+spec fn Slots.is_ordered(self) -> Bool {
+  every at in 1..@items.size { is_worth_at_most(@items[(at - 1) / 2], @items[at]) }
+}
+
+// The heap would be in order without the candidate at one position.
+spec fn Slots.is_ordered_around(self, gap: Int) -> Bool {
+  every at in 1..@items.size {
+    parent = (at - 1) / 2
+    if parent == gap {
+      gap == 0 or is_worth_at_most(@items[(gap - 1) / 2], @items[at])
+    } else {
+      at == gap or is_worth_at_most(@items[parent], @items[at])
+    }
+  }
+}
+
+proof fn top_is_least(heap: Slots, at: Int) {
+  require heap.is_ordered(), 0 <= at < heap.items.size
+  decreases at
+  claim is_worth_at_most(heap.items[0], heap.items[at])
+
+  if at > 0 { top_is_least(heap, (at - 1) / 2) }
 }
