@@ -185,6 +185,27 @@ pub fn Trie.offer(
     paths.one_beginning_each(@paths, beginning, other)
   }
 
+  // Each state in the list was held for that beginning, wasn't pinned, and has gone.
+  claim if succeeds and result is :saved(dropped) {
+    every gone in dropped {
+      before.held_at(gone.beginning) is some(held)
+        and identical(gone.state, held.state)
+        and not held.is_pinned
+        and @held_at(gone.beginning) is none
+    }
+  }
+
+  // Each state that has gone is in the list, just once.
+  claim if succeeds and result is :saved(dropped) { dropped.all_distinct(gone => gone.beginning) }
+
+  claim every other: List<Step> {
+    if succeeds and before.held_at(other) is not none and @held_at(other) is none {
+      result is :saved(dropped) and any gone in dropped { gone.beginning == other }
+    }
+  } by {
+    paths.one_beginning_for(@paths, other)
+  }
+
   node = @paths.find(beginning) else fail :not_recorded
   if @shelf.held.has(node) {
     if pinned { @set_pinned(node, true) }
@@ -199,6 +220,12 @@ pub fn Trie.offer(
   for at, victim in victims {
     invariant @shelf.used == before.shelf.used - victims[..at].sum(gone => gone.size)
     invariant dropped.size == at
+    invariant every i, gone in dropped {
+      @paths.node_of(gone.beginning) == victims[i].node
+        and (old @shelf).held.get(victims[i].node) is some(held)
+        and identical(gone.state, held.state)
+    }
+
     invariant every i, other in victims { @shelf.held.has(other.node) == (i >= at) }
     invariant every other: Node {
       identical(@shelf.held.get(other), (old @shelf).held.get(other))
@@ -274,6 +301,14 @@ pub fn Trie.checkpoint(self, beginning: [Step]) -> Checkpoint? {
 
 // Lists the beginnings that have a saved state, in no particular order.
 pub fn Trie.saved_beginnings(self) -> List<List<Step>> {
+  claim every beginning in result { @held_at(beginning) is not none }
+  claim result.all_distinct(beginning => beginning)
+  claim every beginning: List<Step> {
+    if @held_at(beginning) is not none { result.has(beginning) }
+  } by {
+    paths.one_beginning_for(@paths, beginning)
+  }
+
   @shelf.held.map((node, _) => @paths.steps_to(node))
 }
 

@@ -66,9 +66,13 @@ pub fn Paths.find(self, beginning: [Step]) -> Node? {
 // Returns the beginning that a node stands for.
 pub fn Paths.steps_to(self, node: Node) -> List<Step> {
   require node < @node_count()
+  claim @node_of(result) == node by { steps_lead_back(self, node) }
 
   var beginning = List<Step>(), at = node
   while at != root {
+    decreases at
+    invariant at < @node_count() and @beginning_of(at) + beginning.reversed() == @beginning_of(node)
+
     edge = @edges.key_at(at - 1)
     beginning.push(@steps.key_at(edge.step))
     at = edge.parent
@@ -87,6 +91,24 @@ pub spec fn Paths.node_of(self, beginning: [Step]) -> Node? {
   if beginning.size == 0 { return root }
   parent = @node_of(beginning[..beginning.size - 1]) else return none
   @child(parent, beginning[beginning.size - 1])
+}
+
+// The beginning that leads to a node.
+spec fn Paths.beginning_of(self, node: Node) -> List<Step> {
+  require node < @node_count()
+  decreases node
+
+  if node == root { return [] }
+  edge = @edges.key_at(node - 1)
+  @beginning_of(edge.parent) + [@steps.key_at(edge.step)]
+}
+
+proof fn steps_lead_back<Step: Key + Copy + Owned>(paths: Paths<Step>, node: Node) {
+  require node < paths.node_count()
+  decreases node
+  claim paths.node_of(paths.beginning_of(node)) == node
+
+  if node != root { steps_lead_back(paths, paths.edges.key_at(node - 1).parent) }
 }
 
 // Every edge that was there is as it was, and the others lead to new nodes.
@@ -111,6 +133,14 @@ pub proof fn one_beginning_each<Step: Key + Copy + Owned>(
   claim if paths.node_of(a) is some(node) and paths.node_of(b) == node { a == b }
 
   if a.size > 0 and b.size > 0 { one_beginning_each(paths, a[..a.size - 1], b[..b.size - 1]) }
+}
+
+pub proof fn one_beginning_for<Step: Key + Copy + Owned>(paths: Paths<Step>, a: [Step]) {
+  claim every b: List<Step> {
+    if paths.node_of(a) is some(node) and paths.node_of(b) == node { a == b }
+  } by {
+    one_beginning_each(paths, a, b)
+  }
 }
 
 // As the trie grows, a beginning keeps its node, and no other beginning gets that node.
