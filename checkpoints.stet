@@ -7,6 +7,7 @@ pub module
 
 import ./trie/ledger { Ledger }
 import ./trie/paths { Node, Paths, root }
+import ./trie/ranking { Candidate }
 import ./trie/shelf { Held, Shelf }
 
 // What it takes to run a step once, in any one unit, such as milliseconds. It's never negative.
@@ -59,6 +60,13 @@ pub type Trie<Step: Key + Copy + Owned, State: Owned> {
   shelf: Shelf<State>,
 }
   claim every node, _ in @shelf.held { node < @paths.node_count() }
+  // The ledger has the same nodes and the same saved states, and all that it keeps is up to date.
+  claim @ledger.history.places.size == @paths.node_count()
+  claim every node in 0..@paths.node_count() {
+    @ledger.history.parent(node) == @paths.parent_of(node)
+  }
+  claim every node: Node { @ledger.history.is_saved(node) == @shelf.held.has(node) }
+  claim @ledger.is_sound()
   // Just the unpinned states are in line to be dropped.
   claim every node: Node { @ledger.ranking.size_of(node) == @shelf.droppable_size(node) }
   claim every method { @budget() == (old self).budget() }
@@ -89,20 +97,72 @@ pub fn Trie.used(self) -> Size {
 // Adds a sequence with the cost of each step, and counts a request for it. A step that was recorded
 // before, after the same beginning, takes the new cost. To correct costs only, pass `requests: 0`.
 pub fn Trie.record(edit self, steps: [Step], costs: [Cost], requests: Size = 1) fails Problem {
-  claim every other: List<Step> { @holds_the_same(old self, other) } by {
-    paths.nodes_are_kept(old @paths, @paths, other)
+  spec before = old self
+  spec added_cost = costs.sum() - before.known_costs(steps).sum()
+
+  claim (fails :costs_mismatch) == (costs.size != steps.size)
+  claim succeeds
+    == (costs.size == steps.size and before.ledger.history.has_room_for(added_cost, requests))
+  claim if fails { identical(self, before) }
+
+  // Each step takes its cost, and no other step is recorded or changed.
+  claim if succeeds {
+    every at, cost in costs { @cost_at(steps[..at + 1]) == cost }
+  }
+
+  claim every other: List<Step> {
+    other.is_prefix_of(steps) or @cost_at(other) == before.cost_at(other)
+  }
+
+  // The requests are counted for this sequence alone.
+  claim every other: List<Step> {
+    @requests_for(other)
+      == before.requests_for(other) + if succeeds and other == steps { requests } else { 0 }
+  }
+
+  claim every other: List<Step> { @holds_the_same(before, other) } by {
+    paths.nodes_are_kept(before.paths, @paths, other)
   }
 
   if costs.size != steps.size { fail :costs_mismatch }
-  if not @ledger.can_count(@known_costs(steps), costs, requests) { fail :totals_too_large }
+  known = @known_costs(steps)
+  if not @ledger.can_count(known, costs, requests) { fail :totals_too_large }
 
-  @ledger.record(@paths.add(steps), costs, requests)
+  path = @paths.add(steps)
+  prove every done in 0..=steps.size {
+    @paths.node_of(steps[..done]) is some(node) and node == paths.end_of(path, done)
+  } by {
+    paths.path_is_followed(before.paths, @paths, steps, path, done)
+  }
+
+  proof known_costs_are_replaced(before, @paths, steps, path, known)
+  @ledger.record(path, costs, requests)
+  prove every other: List<Step> {
+    other.is_prefix_of(steps) or @cost_at(other) == before.cost_at(other)
+  } by {
+    paths.nodes_are_kept(before.paths, @paths, other)
+    if @paths.node_of(other) is some(node) and path.find(node) is some(at) {
+      paths.one_beginning_each(@paths, other, steps[..at + 1])
+    }
+  }
+
+  prove every other: List<Step> {
+    @requests_for(other) == before.requests_for(other) + if other == steps { requests } else { 0 }
+  } by {
+    paths.nodes_are_kept(before.paths, @paths, other)
+    paths.one_beginning_each(@paths, other, steps)
+  }
 }
 
 // Returns the costs of the longest beginning of `steps` that has been recorded.
 pub fn Trie.known_costs(self, steps: [Step]) -> List<Cost> {
+  claim @are_known_costs(steps, result)
+
   var costs = List<Cost>(), node = root
-  for step in steps {
+  for at, step in steps {
+    invariant costs.size == at and @paths.node_of(steps[..at]) == node
+    invariant every i, cost in costs { @cost_at(steps[..i + 1]) == cost }
+
     node = @paths.child(node, step) else break
     costs.push(@ledger.cost(node))
   }
@@ -216,30 +276,63 @@ pub fn Trie.offer(
 
   shortfall = @shelf.used + size - @shelf.budget
   victims = @ledger.admit(node, size, pinned, shortfall) else return :not_worth_it(state)
+  dropped = hand_back(edit @shelf, @paths, victims)
+  @shelf.put(node, state, size, pinned)
+  :saved(dropped)
+}
+
+// Takes the victims' states off the shelf.
+fn hand_back<Step: Key + Copy + Owned, State: Owned>(
+  edit shelf: Shelf<State>,
+  shape: Paths<Step>,
+  victims: [Candidate],
+) -> List<Dropped<Step, State>> {
+  spec before = old shelf
+
+  proved require ledger.are_distinct(victims)
+  proved require every victim in victims {
+    victim.node < shape.node_count() and before.droppable_size(victim.node) == victim.size
+  }
+
+  claim result.size == victims.size and shelf.budget == before.budget
+  claim shelf.used == before.used - victims.sum(victim => victim.size)
+  claim every at, gone in result {
+    shape.node_of(gone.beginning) == victims[at].node
+      and before.held.get(victims[at].node) is some(held)
+      and identical(gone.state, held.state)
+  }
+
+  claim every node: Node {
+    if ledger.is_among(node, victims) {
+      not shelf.held.has(node) and any gone in result { shape.node_of(gone.beginning) == node }
+    } else {
+      identical(shelf.held.get(node), before.held.get(node))
+    }
+  }
+
   var dropped = List<Dropped<Step, State>>()
   for at, victim in victims {
-    invariant @shelf.used == before.shelf.used - victims[..at].sum(gone => gone.size)
+    invariant shelf.used == before.used - victims[..at].sum(gone => gone.size)
     invariant dropped.size == at
     invariant every i, gone in dropped {
-      @paths.node_of(gone.beginning) == victims[i].node
-        and (old @shelf).held.get(victims[i].node) is some(held)
+      shape.node_of(gone.beginning) == victims[i].node
+        and before.held.get(victims[i].node) is some(held)
         and identical(gone.state, held.state)
     }
 
-    invariant every i, other in victims { @shelf.held.has(other.node) == (i >= at) }
+    invariant every i, other in victims { shelf.held.has(other.node) == (i >= at) }
     invariant every other: Node {
-      identical(@shelf.held.get(other), (old @shelf).held.get(other))
-        or (ledger.is_among(other, victims) and not @shelf.held.has(other))
+      identical(shelf.held.get(other), before.held.get(other))
+        or (ledger.is_among(other, victims) and not shelf.held.has(other))
     }
 
     dropped.push(Dropped {
-      beginning: @paths.steps_to(victim.node),
-      state: @shelf.remove(victim.node),
+      beginning: shape.steps_to(victim.node),
+      state: shelf.remove(victim.node),
     })
   }
 
-  @shelf.put(node, state, size, pinned)
-  :saved(dropped)
+  dropped
 }
 
 // Keeps the state that's saved for this beginning until `unpin`. Pins aren't counted, so one
@@ -338,4 +431,49 @@ spec fn Trie.holds(self, beginning: [Step], state: State, size: Size, is_pinned:
 
 spec fn Trie.holds_the_same(self, before: Trie<Step, State>, beginning: [Step]) -> Bool {
   identical(@held_at(beginning), before.held_at(beginning))
+}
+
+// The cost of a beginning's last step, if that beginning has been recorded.
+spec fn Trie.cost_at(self, beginning: [Step]) -> Int? {
+  node = @paths.node_of(beginning) else return none
+  @ledger.history.cost(node)
+}
+
+// The requests that have been counted for exactly this sequence.
+spec fn Trie.requests_for(self, steps: [Step]) -> Int {
+  node = @paths.node_of(steps) else return 0
+  @ledger.history.requests(node)
+}
+
+// Whether these are the costs of the first steps, up to one that hasn't been recorded.
+spec fn Trie.are_known_costs(self, steps: [Step], costs: [Cost]) -> Bool {
+  costs.size <= steps.size
+    and (every at, cost in costs { @cost_at(steps[..at + 1]) == cost })
+    and (costs.size == steps.size or @cost_at(steps[..costs.size + 1]) is none)
+}
+
+// The costs that `record` takes off the total are those that its path had.
+proof fn known_costs_are_replaced<Step: Key + Copy + Owned, State: Owned>(
+  before: Trie<Step, State>,
+  grown: Paths<Step>,
+  steps: [Step],
+  path: [Node],
+  known: [Cost],
+) {
+  require grown.grew_from(before.paths), grown.added(before.paths, steps, path)
+  require before.are_known_costs(steps, known)
+  claim path.sum(node => before.ledger.history.cost(node)) == known.sum()
+
+  prove every at, node in path {
+    before.ledger.history.cost(node) == if at < known.size { known[at] } else { 0 }
+  } by {
+    paths.path_is_followed(before.paths, grown, steps, path, at + 1)
+    paths.nodes_are_kept(before.paths, grown, steps[..at + 1])
+    if at >= known.size {
+      paths.stays_outside(before.paths, steps, known.size + 1, at + 1)
+    }
+  }
+
+  prove path[..known.size].sum(node => before.ledger.history.cost(node)) == known.sum()
+  prove path[known.size..].sum(node => before.ledger.history.cost(node)) == 0
 }

@@ -2,7 +2,8 @@
 // that resume from it, times the cost of the steps since the saved state above it. Both numbers are
 // kept up to date, and a change only goes as far as the nearest saved states above and beneath.
 
-import ./paths { Node, root }
+import ./history { History, Place }
+import ./paths { Node, end_of, root }
 import ./ranking { Candidate, Ranking }
 
 // What it takes to run a step once, in any one unit, such as milliseconds.
@@ -34,15 +35,43 @@ pub type Ledger {
   total_cost: i128 = 0,
   total_requests: Int = 0,
   arrivals: Size = 0,
+  pub readonly history: ProofOnly<History>,
+}
+  claim @accounts.size == @history.places.size
+  claim every node, account in @accounts {
+    account.parent == @history.parent(node) and account.is_saved() == @history.is_saved(node)
+  }
+  claim @accounts[root].parent == root
+  claim every node: Node { @ranking.size_of(node) == 0 or @history.is_saved(node) }
+
+// Holds between the calls of other modules.
+pub spec fn Ledger.is_sound(self) -> Bool { @costs_are_current() and @totals_are_current() }
+
+spec fn Ledger.costs_are_current(self) -> Bool {
+  every node, account in @accounts { account.cost == @history.cost(node) }
+}
+
+spec fn Ledger.totals_are_current(self) -> Bool {
+  @total_cost == @history.total_cost() <= Int.max_value()
+    and @total_requests == @history.total_requests()
 }
 
 pub fn Ledger.new() -> Ledger {
   claim every node: Node { result.ranking.size_of(node) == 0 }
+  claim result.is_sound() and result.history.places == [Place { parent: root }]
 
-  Ledger { accounts: [Account { parent: root }] }
+  Ledger {
+    accounts: [Account { parent: root }],
+    history: proof_only(History { places: [Place { parent: root }] }),
+  }
 }
 
-pub fn Ledger.cost(self, node: Node) -> Cost { @accounts[node].cost }
+pub fn Ledger.cost(self, node: Node) -> Cost {
+  proved require @history.has(node)
+  claim if @is_sound() { result == @history.cost(node) }
+
+  @accounts[node].cost
+}
 
 // Returns the rework that the loss of a saved state would add.
 pub fn Ledger.rework(self, node: Node) -> i128 {
@@ -53,6 +82,9 @@ pub fn Ledger.rework(self, node: Node) -> i128 {
 // Whether all the costs and all the requests would each still add up to an Int. While they do, no
 // path's cost or node's demand can overflow, and their product fits in an i128.
 pub fn Ledger.can_count(self, replaced: [Cost], costs: [Cost], requests: Size) -> Bool {
+  proved require @is_sound()
+  claim result == @history.has_room_for(costs.sum() - replaced.sum(), requests)
+
   added = costs.sum(cost => i128(cost)) - replaced.sum(cost => i128(cost))
   @total_cost + added <= Int.max_value() and @total_requests.checked_add(requests) is not none
 }
@@ -60,18 +92,48 @@ pub fn Ledger.can_count(self, replaced: [Cost], costs: [Cost], requests: Size) -
 // Sets the costs along a path from the root, and counts requests that end where it does. The path
 // leaves out the root, and may end with nodes that are new to the ledger.
 pub fn Ledger.record(edit self, path: [Node], costs: [Cost], requests: Size) {
-  require path.size == costs.size
-  claim @ranking.same_members(old @ranking)
+  proved require @is_sound() and @history.can_add(path) and path.size == costs.size
+  spec before = old @history
+  proved require before.has_room_for(costs.sum() - path.sum(node => before.cost(node)), requests)
+  claim @is_sound() and @ranking.same_members(old @ranking)
+  claim @history.added(before, path)
+  claim every at, node in path { @history.cost(node) == costs[at] }
+  claim every node: Node { path.has(node) or @history.cost(node) == before.cost(node) }
+  claim every node: Node {
+    @history.requests(node)
+      == before.requests(node) + if node == end_of(path, path.size) { requests } else { 0 }
+  }
+
+  end = @open_accounts(path)
+  prove path.sum(node => @history.cost(node)) == path.sum(node => before.cost(node))
+  @set_costs(path, costs)
+  @history = proof_only(@history.with_requests(end, requests))
+  @add_demand(end, requests)
+  @total_requests += requests
+}
+
+// Gives an account to each node of a path that's new, and returns the node that the path ends at.
+fn Ledger.open_accounts(edit self, path: [Node]) -> Node {
+  proved require @is_sound() and @history.can_add(path)
+  spec before = old @history
+  claim @is_sound() and identical(@ranking, old @ranking)
+  claim result == end_of(path, path.size) and @history.added(before, path)
+  claim @history.has_the_numbers_of(before)
 
   var end = root
-  for node in path {
-    if node == @accounts.size { @accounts.push(Account { parent: end }) }
+  for at, node in path {
+    invariant end == end_of(path, at) and @history.added(before, path[..at])
+    invariant @is_sound() and @history.has_the_numbers_of(before)
+
+    if node == @accounts.size {
+      @accounts.push(Account { parent: end })
+      @history = proof_only(@history.with_child(end))
+    }
+
     end = node
   }
 
-  @set_costs(path, costs)
-  @add_demand(end, requests)
-  @total_requests += requests
+  end
 }
 
 // Saves a state at a node that has none, and then drops the state of least worth, again and again,
@@ -84,7 +146,17 @@ pub fn Ledger.admit(
   is_pinned: Bool,
   shortfall: Int,
 ) -> List<Candidate>? {
+  proved require @is_sound() and @history.has(node) and not @history.is_saved(node)
   proved require @ranking.size_of(node) == 0
+  claim @is_sound() and @history.differs_only_in_states(old @history)
+  claim every other: Node {
+    @history.is_saved(other) == match result {
+      some(dropped) =>
+        other == node or ((old @history).is_saved(other) and not is_among(other, dropped))
+      none => (old @history).is_saved(other)
+    }
+  }
+
   claim if is_pinned or shortfall <= 0 { result is not none }
   claim if result is none { @ranking.same_members(old @ranking) }
   claim if result is some(dropped) {
@@ -102,6 +174,12 @@ pub fn Ledger.admit(
 
   var victims = List<Candidate>(), freed = 0
   while freed < shortfall {
+    invariant @is_sound() and @history.differs_only_in_states(old @history)
+    invariant every other: Node {
+      @history.is_saved(other)
+        == (other == node or ((old @history).is_saved(other) and not is_among(other, victims)))
+    }
+
     invariant took_out(old @ranking, @ranking, victims, node)
     invariant @ranking.size_of(node) == if is_pinned { 0 } else { size }
 
@@ -120,14 +198,27 @@ pub fn Ledger.admit(
 }
 
 fn Ledger.restore(edit self, victims: [Candidate]) {
-  proved require are_distinct(victims)
-  proved require every victim in victims { @ranking.size_of(victim.node) == 0 }
+  proved require @is_sound() and are_distinct(victims)
+  proved require every victim in victims {
+    @history.has(victim.node) and not @history.is_saved(victim.node)
+  }
+
+  claim @is_sound() and @history.differs_only_in_states(old @history)
+  claim every node: Node {
+    @history.is_saved(node) == ((old @history).is_saved(node) or is_among(node, victims))
+  }
+
   claim every victim in victims { @ranking.size_of(victim.node) == victim.size }
   claim every node: Node {
     is_among(node, victims) or @ranking.size_of(node) == (old @ranking).size_of(node)
   }
 
-  for victim in victims {
+  for at, victim in victims {
+    invariant @is_sound() and @history.differs_only_in_states(old @history)
+    invariant every node: Node {
+      @history.is_saved(node) == ((old @history).is_saved(node) or is_among(node, victims[..at]))
+    }
+
     @save(victim.node)
     @rank(victim.node, victim.size)
   }
@@ -135,7 +226,8 @@ fn Ledger.restore(edit self, victims: [Candidate]) {
 
 // Lets a saved state be dropped, unless that would free nothing.
 pub fn Ledger.rank(edit self, node: Node, size: Size) {
-  proved require @ranking.size_of(node) == 0
+  proved require @is_sound() and @history.is_saved(node) and @ranking.size_of(node) == 0
+  claim @is_sound()
   claim @ranking.size_of(node) == size and @ranking.same_but_for(old @ranking, node)
 
   if size == 0 { return }
@@ -147,22 +239,28 @@ pub fn Ledger.unrank(edit self, node: Node) { @ranking.remove(node) }
 
 // Notes that a state is now saved at a node that had none.
 fn Ledger.save(edit self, node: Node) {
+  proved require @is_sound() and @history.has(node) and not @history.is_saved(node)
+  claim @is_sound() and @history == (old @history).with_saved(node, true)
   claim @ranking.same_members(old @ranking)
 
   redo_cost = @cost_since_saved(node)
   @link_branch(node)
   @accounts[node].redo_cost = redo_cost
+  @history = proof_only(@history.with_saved(node, true))
   if node != root { @add_demand(@accounts[node].parent, -@accounts[node].demand) }
   @add_redo_cost_beneath(node, -redo_cost)
 }
 
 // Notes that a node's saved state is gone.
 pub fn Ledger.drop(edit self, node: Node) {
+  proved require @is_sound() and @history.is_saved(node)
+  claim @is_sound() and @history == (old @history).with_saved(node, false)
   claim every other: Node {
     @ranking.size_of(other) == if other == node { 0 } else { (old @ranking).size_of(other) }
   }
 
   redo_cost = @accounts[node].redo_cost.take() else panic("only a saved state is dropped")
+  @history = proof_only(@history.with_saved(node, false))
   @ranking.remove(node)
   @unlink_branch(node)
   if node != root { @add_demand(@accounts[node].parent, @accounts[node].demand) }
@@ -171,10 +269,24 @@ pub fn Ledger.drop(edit self, node: Node) {
 
 // The changes are carried down the path together, so that each saved state is visited once.
 fn Ledger.set_costs(edit self, path: [Node], costs: [Cost]) {
-  claim @ranking.same_members(old @ranking)
+  proved require @is_sound() and @history.is_path(path) and path.size == costs.size
+  spec before = old @history
+  proved require before.with_costs(path, costs).total_cost() <= Int.max_value()
+  claim @is_sound() and @ranking.same_members(old @ranking)
+  claim @history == before.with_costs(path, costs)
 
+  proof history.path_descends(before, path)
+  @history = proof_only(before.with_costs(path, costs))
   var change = 0
   for at, node in path {
+    invariant every other, account in @accounts {
+      account.cost
+        == if other <= end_of(path, at) { @history.cost(other) } else { before.cost(other) }
+    }
+
+    invariant @total_cost
+      == before.total_cost() + costs[..at].sum() - path[..at].sum(other => before.cost(other))
+
     step_change = costs[at] - replace(edit @accounts[node].cost, costs[at])
     @total_cost += step_change
     change += step_change

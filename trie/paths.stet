@@ -27,10 +27,13 @@ pub fn Paths.child(self, parent: Node, step: Step) -> Node? {
 
 // Adds a sequence, and returns the node that each of its steps leads to.
 pub fn Paths.add(edit self, steps: [Step]) -> List<Node> {
-  claim @grew_from(old self)
+  claim @grew_from(old self) and @added(old self, steps, result)
 
   var path = List<Node>(), node = root
-  for step in steps {
+  for at, step in steps {
+    invariant @grew_from(old self) and @added(old self, steps[..at], path)
+    invariant node == end_of(path, at) and node < @node_count()
+
     node = @child_or_add(node, step)
     path.push(node)
   }
@@ -41,7 +44,10 @@ pub fn Paths.add(edit self, steps: [Step]) -> List<Node> {
 fn Paths.child_or_add(edit self, parent: Node, step: Step) -> Node {
   require parent < @node_count()
   claim @child(parent, step) == result and result < @node_count()
-  claim @grew_from(old self)
+  claim @grew_from(old self) and @keeps_parents(old self)
+  claim result > parent and @parent_of(result) == parent
+  claim @node_count() == max((old self).node_count(), result + 1)
+    and result <= (old self).node_count()
 
   if @child(parent, step) is some(node) { return node }
   @steps.add(step)
@@ -111,6 +117,50 @@ proof fn steps_lead_back<Step: Key + Copy + Owned>(paths: Paths<Step>, node: Nod
   if node != root { steps_lead_back(paths, paths.edges.key_at(node - 1).parent) }
 }
 
+pub spec fn Paths.parent_of(self, node: Int) -> Int {
+  if 0 < node < @node_count() { @edges.key_at(node - 1).parent } else { root }
+}
+
+spec fn Paths.keeps_parents(self, before: Paths<Step>) -> Bool {
+  every node in 0..before.node_count() { @parent_of(node) == before.parent_of(node) }
+}
+
+// The node that a path has reached after some of its steps.
+pub spec fn end_of(path: [Int], done: Int) -> Int {
+  if 0 < done <= path.size { path[done - 1] } else { root }
+}
+
+// The steps lead along the path, and the only new nodes are on it, where they took the next
+// numbers.
+pub spec fn Paths.added(self, before: Paths<Step>, steps: [Step], path: [Node]) -> Bool {
+  path.size == steps.size
+    and @node_count() == max(before.node_count(), end_of(path, path.size) + 1)
+    and @keeps_parents(before)
+    and (every node in before.node_count()..@node_count() { path.has(node) })
+    and every at, node in path {
+      parent = end_of(path, at)
+      parent < node < @node_count()
+        and @child(Node(parent), steps[at]) == node
+        and @parent_of(node) == parent
+        and (node < before.node_count() or node == max(before.node_count(), parent + 1))
+    }
+}
+
+// Each beginning of the steps that were added leads to its place on their path.
+pub proof fn path_is_followed<Step: Key + Copy + Owned>(
+  before: Paths<Step>,
+  after: Paths<Step>,
+  steps: [Step],
+  path: [Node],
+  done: Int,
+) {
+  require after.added(before, steps, path), 0 <= done <= steps.size
+  decreases done
+  claim after.node_of(steps[..done]) is some(node) and node == end_of(path, done)
+
+  if done > 0 { path_is_followed(before, after, steps, path, done - 1) }
+}
+
 // Every edge that was there is as it was, and the others lead to new nodes.
 pub spec fn Paths.grew_from(self, before: Paths<Step>) -> Bool {
   @node_count() >= before.node_count() and every parent: Node {
@@ -159,4 +209,18 @@ pub proof fn nodes_are_kept<Step: Key + Copy + Owned>(
   if beginning.size > 0 {
     nodes_are_kept(before, after, beginning[..beginning.size - 1])
   }
+}
+
+// Once a sequence leaves the trie, it doesn't come back.
+pub proof fn stays_outside<Step: Key + Copy + Owned>(
+  paths: Paths<Step>,
+  steps: [Step],
+  left: Int,
+  done: Int,
+) {
+  require 0 <= left <= done <= steps.size, paths.node_of(steps[..left]) is none
+  decreases done
+  claim paths.node_of(steps[..done]) is none
+
+  if done > left { stays_outside(paths, steps, left, done - 1) }
 }
