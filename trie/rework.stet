@@ -1,0 +1,105 @@
+// Says what rework is, in the spec's words, and proves the facts that let the ledger keep it up to
+// date without going over every request.
+
+import ./history { History }
+import ./paths { root }
+
+// What the loss of a saved state would add to the work of all the requests that were counted.
+pub spec fn loss(history: History, node: Int) -> Int {
+  opaque
+
+  require history.has(node)
+
+  total_work(history.with_saved(node, false)) - total_work(history)
+}
+
+spec fn total_work(history: History) -> Int {
+  range_list(0, history.places.size).sum(end => history.requests(end) * work(history, end))
+}
+
+// The cost of the steps to a node from the deepest saved state on its way, or else from the start.
+pub spec fn work(history: History, node: Int) -> Int {
+  decreases node
+  claim result >= 0
+
+  if node == root or not history.has(node) or history.is_saved(node) { return 0 }
+  history.cost(node) + work(history, history.parent(node))
+}
+
+// What it would cost to make a node's state again.
+pub spec fn redo_cost(history: History, node: Int) -> Int {
+  if node == root { 0 } else { history.cost(node) + work(history, history.parent(node)) }
+}
+
+// Whether a request that ends at one node gets up to another without meeting a saved state first.
+pub spec fn reaches(history: History, end: Int, node: Int) -> Bool {
+  decreases end
+  claim if result { node <= end }
+
+  if end == node { return true }
+  if end == root or not history.has(end) or history.is_saved(end) { return false }
+  reaches(history, history.parent(end), node)
+}
+
+// Whether a node is beneath another, with no saved state between them.
+pub spec fn is_just_beneath(history: History, node: Int, top: Int) -> Bool {
+  node != root and reaches(history, history.parent(node), top)
+}
+
+// The requests that would resume from a state at this node.
+pub spec fn demand(history: History, node: Int) -> Int {
+  opaque
+  demand_below(history, node, history.places.size)
+}
+
+spec fn demand_below(history: History, node: Int, limit: Int) -> Int {
+  decreases limit
+  claim result >= 0
+
+  if limit <= 0 { return 0 }
+  end = limit - 1
+  demand_below(history, node, end)
+    + if reaches(history, end, node) { history.requests(end) } else { 0 }
+}
+
+// The ledger's two numbers multiply to give the loss.
+pub proof fn loss_is_a_product(history: History, node: Int) {
+  require history.is_saved(node)
+  claim loss(history, node) == demand(history, node) * redo_cost(history, node)
+
+  unfold loss(history, node)
+  unfold demand(history, node)
+  loss_below(history.with_saved(node, false), history, node, history.places.size)
+}
+
+proof fn loss_below(without: History, within: History, node: Int, limit: Int) {
+  require saves(without, within, node), 0 <= limit
+  decreases limit
+  claim range_list(0, limit).sum(end => without.requests(end) * work(without, end))
+    == range_list(0, limit).sum(end => within.requests(end) * work(within, end))
+      + demand_below(within, node, limit) * redo_cost(within, node)
+
+  if limit > 0 {
+    loss_below(without, within, node, limit - 1)
+    state_spares_work(without, within, node, limit - 1)
+  }
+}
+
+// Two histories differ just in that the second has a state at this node.
+pub spec fn saves(without: History, within: History, node: Int) -> Bool {
+  within.differs_only_in_states(without)
+    and within.is_saved(node)
+    and not without.is_saved(node)
+    and every other in 0..within.places.size {
+      other == node or within.is_saved(other) == without.is_saved(other)
+    }
+}
+
+proof fn state_spares_work(without: History, within: History, node: Int, end: Int) {
+  require saves(without, within, node), end >= 0
+  decreases end
+  claim work(without, end)
+    == work(within, end) + if reaches(within, end, node) { redo_cost(within, node) } else { 0 }
+
+  if end > 0 { state_spares_work(without, within, node, within.parent(end)) }
+}
