@@ -5,6 +5,7 @@
 import ./history { History, Place }
 import ./paths { Node, end_of, root }
 import ./ranking { Candidate, Ranking }
+import ./rework
 
 // What it takes to run a step once, in any one unit, such as milliseconds.
 pub type Cost = Int where it >= 0
@@ -45,7 +46,13 @@ pub type Ledger {
   claim every node: Node { @ranking.size_of(node) == 0 or @history.is_saved(node) }
 
 // Holds between the calls of other modules.
-pub spec fn Ledger.is_sound(self) -> Bool { @costs_are_current() and @totals_are_current() }
+pub spec fn Ledger.is_sound(self) -> Bool {
+  @costs_are_current() and @totals_are_current() and @demands_are_current()
+}
+
+spec fn Ledger.demands_are_current(self) -> Bool {
+  every node, account in @accounts { account.demand == rework.demand(@history, node) }
+}
 
 spec fn Ledger.costs_are_current(self) -> Bool {
   every node, account in @accounts { account.cost == @history.cost(node) }
@@ -107,7 +114,9 @@ pub fn Ledger.record(edit self, path: [Node], costs: [Cost], requests: Size) {
   end = @open_accounts(path)
   prove path.sum(node => @history.cost(node)) == path.sum(node => before.cost(node))
   @set_costs(path, costs)
+  spec recosted = @history
   @history = proof_only(@history.with_requests(end, requests))
+  proof rework.requests_add_demand(recosted, @history, end, requests)
   @add_demand(end, requests)
   @total_requests += requests
 }
@@ -127,7 +136,9 @@ fn Ledger.open_accounts(edit self, path: [Node]) -> Node {
 
     if node == @accounts.size {
       @accounts.push(Account { parent: end })
+      spec smaller = @history
       @history = proof_only(@history.with_child(end))
+      proof rework.requests_add_demand(smaller, @history, root, 0)
     }
 
     end = node
@@ -247,6 +258,7 @@ fn Ledger.save(edit self, node: Node) {
   @link_branch(node)
   @accounts[node].redo_cost = redo_cost
   @history = proof_only(@history.with_saved(node, true))
+  proof rework.state_takes_demand(old @history, @history, node)
   if node != root { @add_demand(@accounts[node].parent, -@accounts[node].demand) }
   @add_redo_cost_beneath(node, -redo_cost)
 }
@@ -261,6 +273,7 @@ pub fn Ledger.drop(edit self, node: Node) {
 
   redo_cost = @accounts[node].redo_cost.take() else panic("only a saved state is dropped")
   @history = proof_only(@history.with_saved(node, false))
+  proof rework.state_takes_demand(@history, old @history, node)
   @ranking.remove(node)
   @unlink_branch(node)
   if node != root { @add_demand(@accounts[node].parent, @accounts[node].demand) }
@@ -277,6 +290,7 @@ fn Ledger.set_costs(edit self, path: [Node], costs: [Cost]) {
 
   proof history.path_descends(before, path)
   @history = proof_only(before.with_costs(path, costs))
+  proof rework.requests_add_demand(before, @history, root, 0)
   var change = 0
   for at, node in path {
     invariant every other, account in @accounts {
@@ -313,14 +327,26 @@ fn Ledger.cost_since_saved(self, end: Node) -> Int {
 
 // Changes the demand from a node up to the saved state that its requests resume from.
 fn Ledger.add_demand(edit self, start: Node, change: Int) {
-  claim @ranking.same_members(old @ranking)
+  proved require @history.has(start) and @lacks_demand(start, change)
+  claim @demands_are_current() and @ranking.same_members(old @ranking)
 
   var node = start
   loop {
+    decreases node
+    invariant @history.has(node) and @lacks_demand(node, change)
+
     @accounts[node].demand += change
     if @accounts[node].is_saved() { return @ranking.set_rework(node, @rework(node)) }
     if node == root { return }
     node = @accounts[node].parent
+  }
+}
+
+// The demands are up to date, but for a change that has yet to go up from a node.
+spec fn Ledger.lacks_demand(self, start: Node, change: Int) -> Bool {
+  every node, account in @accounts {
+    rework.demand(@history, node)
+      == account.demand + if rework.reaches(@history, start, node) { change } else { 0 }
   }
 }
 

@@ -103,3 +103,115 @@ proof fn state_spares_work(without: History, within: History, node: Int, end: In
 
   if end > 0 { state_spares_work(without, within, node, within.parent(end)) }
 }
+
+// A new state takes its demand from the nodes that those requests used to reach.
+pub proof fn state_takes_demand(without: History, within: History, node: Int) {
+  require saves(without, within, node)
+  claim every other in 0..within.places.size {
+    is_just_beneath(without, node, other) == is_just_beneath(within, node, other)
+      and demand(without, other)
+        == demand(within, other)
+          + if is_just_beneath(within, node, other) { demand(within, node) } else { 0 }
+  } by {
+    state_stops_requests(without, within, node, within.parent(node), other)
+    unfold demand(without, other)
+    unfold demand(within, other)
+    unfold demand(within, node)
+    state_takes_demand_below(without, within, node, other, within.places.size)
+  }
+}
+
+proof fn state_takes_demand_below(
+  without: History,
+  within: History,
+  node: Int,
+  other: Int,
+  limit: Int,
+) {
+  require saves(without, within, node)
+  decreases limit
+  claim demand_below(without, other, limit)
+    == demand_below(within, other, limit)
+      + if is_just_beneath(within, node, other) { demand_below(within, node, limit) } else { 0 }
+
+  if limit > 0 {
+    state_takes_demand_below(without, within, node, other, limit - 1)
+    state_stops_requests(without, within, node, limit - 1, other)
+  }
+}
+
+proof fn state_stops_requests(without: History, within: History, node: Int, end: Int, other: Int) {
+  require saves(without, within, node), end >= 0
+  decreases end
+
+  spec is_stopped = reaches(within, end, node) and is_just_beneath(within, node, other)
+  claim reaches(without, end, other) == (reaches(within, end, other) or is_stopped)
+  claim not (reaches(within, end, other) and is_stopped)
+
+  if end > 0 {
+    state_stops_requests(without, within, node, within.parent(end), other)
+  }
+}
+
+// Every node of the first history has the same parent and the same state in the second.
+pub spec fn keeps_ways(before: History, after: History) -> Bool {
+  before.places.size <= after.places.size and every node in 0..before.places.size {
+    after.parent(node) == before.parent(node) and after.is_saved(node) == before.is_saved(node)
+  }
+}
+
+proof fn ways_are_kept(before: History, after: History, end: Int, node: Int) {
+  require keeps_ways(before, after), before.has(end)
+  decreases end
+  claim reaches(after, end, node) == reaches(before, end, node)
+
+  if end > 0 { ways_are_kept(before, after, before.parent(end), node) }
+}
+
+// The second history has no other requests than the first, but for those added at one node.
+pub spec fn adds_requests(before: History, after: History, end: Int, added: Int) -> Bool {
+  keeps_ways(before, after) and before.has(end) and every node in 0..after.places.size {
+    after.requests(node) == before.requests(node) + if node == end { added } else { 0 }
+  }
+}
+
+// New requests add to the demand of the nodes that they reach.
+pub proof fn requests_add_demand(before: History, after: History, end: Int, added: Int) {
+  require adds_requests(before, after, end, added)
+  claim every node in 0..after.places.size {
+    demand(after, node)
+      == if before.has(node) {
+        demand(before, node) + if reaches(after, end, node) { added } else { 0 }
+      } else {
+        0
+      }
+  } by {
+    unfold demand(before, node)
+    unfold demand(after, node)
+    requests_add_demand_below(before, after, end, added, node, after.places.size)
+  }
+}
+
+proof fn requests_add_demand_below(
+  before: History,
+  after: History,
+  end: Int,
+  added: Int,
+  node: Int,
+  limit: Int,
+) {
+  require adds_requests(before, after, end, added), limit <= after.places.size
+  decreases limit
+  claim demand_below(after, node, limit)
+    == if node < before.places.size {
+      demand_below(before, node, min(limit, before.places.size))
+        + if end < limit and reaches(after, end, node) { added } else { 0 }
+    } else {
+      0
+    }
+
+  if limit > 0 {
+    requests_add_demand_below(before, after, end, added, node, limit - 1)
+    if before.has(limit - 1) { ways_are_kept(before, after, limit - 1, node) }
+  }
+}
