@@ -43,11 +43,38 @@ pub type Ledger {
     account.parent == @history.parent(node) and account.is_saved() == @history.is_saved(node)
   }
   claim @accounts[root].parent == root
+  claim every node, account in @accounts {
+    every at, branch in account.branches {
+      root < branch < @accounts.size
+        and @accounts[branch].parent == node
+        and @accounts[branch].branch_at == at
+    }
+  }
   claim every node: Node { @ranking.size_of(node) == 0 or @history.is_saved(node) }
 
 // Holds between the calls of other modules.
 pub spec fn Ledger.is_sound(self) -> Bool {
-  @costs_are_current() and @totals_are_current() and @demands_are_current()
+  @costs_are_current()
+    and @totals_are_current()
+    and @demands_are_current()
+    and @branches_are_current()
+}
+
+spec fn Ledger.branches_are_current(self) -> Bool { @branches_lead_to(root) }
+
+// The branches are the ways to the saved states, and to one more node.
+spec fn Ledger.branches_lead_to(self, extra: Int) -> Bool {
+  every node in 1..@accounts.size {
+    @is_branch(node) == (@accounts[node].leads_to_saved() or node == extra)
+  }
+}
+
+spec fn Ledger.is_branch(self, node: Int) -> Bool {
+  require 0 <= node < @accounts.size
+
+  account = @accounts[node]
+  siblings = @accounts[account.parent].branches
+  account.branch_at < siblings.size and siblings[account.branch_at] == node
 }
 
 spec fn Ledger.demands_are_current(self) -> Bool {
@@ -374,20 +401,43 @@ fn Ledger.add_redo_cost_beneath(edit self, top: Node, change: Int, skipped: Node
 
 // Adds the branches that lead to a node that's about to be saved.
 fn Ledger.link_branch(edit self, end: Node) {
+  proved require @history.has(end) and @branches_are_current()
+  claim @branches_lead_to(end)
+
   var node = end, is_linked = @accounts[end].leads_to_saved()
   while node != root and not is_linked {
+    decreases node
+    invariant 0 <= node <= end and (node == end or @accounts[node].leads_to_saved())
+    invariant every other in 1..@accounts.size {
+      @is_branch(other)
+        == if other == node { is_linked } else { @accounts[other].leads_to_saved() or other == end }
+    }
+
     parent = @accounts[node].parent
     is_linked = @accounts[parent].leads_to_saved()
+    spec unlinked = self
+    prove parent == root or @is_branch(parent) == is_linked or parent == end
+    prove parent < node <= end
     @accounts[node].branch_at = @accounts[parent].branches.size
     @accounts[parent].branches.push(node)
+    prove every other in 1..@accounts.size {
+      @is_branch(other) == (other == node or unlinked.is_branch(other))
+    }
+
     node = parent
   }
 }
 
 // Removes the branches that led only to a node whose state was dropped.
 fn Ledger.unlink_branch(edit self, end: Node) {
+  proved require @history.has(end) and @branches_lead_to(end)
+  claim @branches_are_current()
+
   var node = end
   while node != root and not @accounts[node].leads_to_saved() {
+    decreases node
+    invariant @history.has(node) and @branches_lead_to(node)
+
     parent = @accounts[node].parent
     at = @accounts[node].branch_at
     _ = @accounts[parent].branches.swap_remove(at)
