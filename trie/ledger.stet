@@ -58,6 +58,7 @@ pub spec fn Ledger.is_sound(self) -> Bool {
     and @totals_are_current()
     and @demands_are_current()
     and @branches_are_current()
+    and @redo_costs_are_current()
 }
 
 spec fn Ledger.branches_are_current(self) -> Bool { @branches_lead_to(root) }
@@ -75,6 +76,12 @@ spec fn Ledger.is_branch(self, node: Int) -> Bool {
   account = @accounts[node]
   siblings = @accounts[account.parent].branches
   account.branch_at < siblings.size and siblings[account.branch_at] == node
+}
+
+spec fn Ledger.redo_costs_are_current(self) -> Bool {
+  every node, account in @accounts {
+    if account.redo_cost is some(redo_cost) { redo_cost == rework.redo_cost(@history, node) }
+  }
 }
 
 spec fn Ledger.demands_are_current(self) -> Bool {
@@ -144,6 +151,7 @@ pub fn Ledger.record(edit self, path: [Node], costs: [Cost], requests: Size) {
   spec recosted = @history
   @history = proof_only(@history.with_requests(end, requests))
   proof rework.requests_add_demand(recosted, @history, end, requests)
+  proof rework.redo_costs_are_kept(recosted, @history)
   @add_demand(end, requests)
   @total_requests += requests
 }
@@ -166,6 +174,7 @@ fn Ledger.open_accounts(edit self, path: [Node]) -> Node {
       spec smaller = @history
       @history = proof_only(@history.with_child(end))
       proof rework.requests_add_demand(smaller, @history, root, 0)
+      proof rework.redo_costs_are_kept(smaller, @history)
     }
 
     end = node
@@ -286,6 +295,7 @@ fn Ledger.save(edit self, node: Node) {
   @accounts[node].redo_cost = redo_cost
   @history = proof_only(@history.with_saved(node, true))
   proof rework.state_takes_demand(old @history, @history, node)
+  proof rework.state_shortens_redo(old @history, @history, node)
   if node != root { @add_demand(@accounts[node].parent, -@accounts[node].demand) }
   @add_redo_cost_beneath(node, -redo_cost)
 }
@@ -301,6 +311,7 @@ pub fn Ledger.drop(edit self, node: Node) {
   redo_cost = @accounts[node].redo_cost.take() else panic("only a saved state is dropped")
   @history = proof_only(@history.with_saved(node, false))
   proof rework.state_takes_demand(@history, old @history, node)
+  proof rework.state_shortens_redo(@history, old @history, node)
   @ranking.remove(node)
   @unlink_branch(node)
   if node != root { @add_demand(@accounts[node].parent, @accounts[node].demand) }
@@ -318,8 +329,22 @@ fn Ledger.set_costs(edit self, path: [Node], costs: [Cost]) {
   proof history.path_descends(before, path)
   @history = proof_only(before.with_costs(path, costs))
   proof rework.requests_add_demand(before, @history, root, 0)
+  proof rework.new_costs_spread(before, @history, path, 0)
   var change = 0
   for at, node in path {
+    invariant change
+      == rework.work(@history, end_of(path, at)) - rework.work(before, end_of(path, at))
+    invariant every other, account in @accounts {
+      if account.redo_cost is some(redo_cost) {
+        redo_cost
+          == if rework.is_under(@history, other, path.get(at)) {
+            rework.redo_cost(before, other)
+          } else {
+            rework.redo_cost(@history, other)
+          }
+      }
+    }
+
     invariant every other, account in @accounts {
       account.cost
         == if other <= end_of(path, at) { @history.cost(other) } else { before.cost(other) }
@@ -328,6 +353,7 @@ fn Ledger.set_costs(edit self, path: [Node], costs: [Cost]) {
     invariant @total_cost
       == before.total_cost() + costs[..at].sum() - path[..at].sum(other => before.cost(other))
 
+    proof rework.new_costs_spread(before, @history, path, at + 1)
     step_change = costs[at] - replace(edit @accounts[node].cost, costs[at])
     @total_cost += step_change
     change += step_change
@@ -343,8 +369,15 @@ fn Ledger.set_costs(edit self, path: [Node], costs: [Cost]) {
 }
 
 fn Ledger.cost_since_saved(self, end: Node) -> Int {
+  proved require @history.has(end) and @costs_are_current()
+  claim result == rework.work(@history, end)
+
   var node = end, total = 0
   while node != root and not @accounts[node].is_saved() {
+    decreases node
+    invariant @history.has(node) and total >= 0
+    invariant total + rework.work(@history, node) == rework.work(@history, end)
+
     total += @accounts[node].cost
     node = @accounts[node].parent
   }
@@ -378,6 +411,7 @@ spec fn Ledger.lacks_demand(self, start: Node, change: Int) -> Bool {
 }
 
 fn Ledger.add_redo_cost(edit self, node: Node, change: Int) {
+  proved require @history.is_saved(node)
   claim @ranking.same_members(old @ranking)
 
   edit redo_cost = @accounts[node].redo_cost else panic("only a saved state has a redo cost")
@@ -387,15 +421,82 @@ fn Ledger.add_redo_cost(edit self, node: Node, change: Int) {
 
 // Changes the redo cost of the nearest saved states beneath a node, on all but a skipped branch.
 fn Ledger.add_redo_cost_beneath(edit self, top: Node, change: Int, skipped: Node? = none) {
-  claim @ranking.same_members(old @ranking)
+  spec before = old self
+
+  proved require @history.has(top) and @branches_are_current()
+  claim @branches_are_current() and @ranking.same_members(old @ranking)
+  claim every node, account in @accounts {
+    account.has_redo_cost_of(
+      before.accounts[node],
+      if rework.is_searched(@history, node, top, skipped) { change } else { 0 },
+    )
+  }
 
   var pending = @accounts[top].branches.filter(branch => branch != skipped)
+  spec var done = List.filled(@accounts.size, false)
   while pending.pop() is some(node) {
+    decreases done.count(is_done => not is_done)
+    invariant done.size == @accounts.size and @branches_are_current()
+    invariant pending.all_distinct(other => other)
+    invariant every other in pending {
+      before.is_due(other, top, skipped, done) and not done[other]
+    }
+
+    invariant every other in 0..done.size {
+      if done[other] {
+        before.is_due(other, top, skipped, done)
+          and rework.is_searched(@history, other, top, skipped)
+      } else {
+        pending.has(other) or not before.is_due(other, top, skipped, done)
+      }
+    }
+
+    invariant every other, account in @accounts {
+      account.has_redo_cost_of(before.accounts[other], if done[other] { change } else { 0 })
+    }
+
+    spec done[node] = true
     if @accounts[node].is_saved() {
       @add_redo_cost(node, change)
     } else {
       pending.extend(@accounts[node].branches)
     }
+  }
+
+  prove every node in 0..done.size {
+    if @history.is_saved(node) and rework.is_searched(@history, node, top, skipped) { done[node] }
+  } by {
+    search_is_complete(before, node, top, skipped, done)
+  }
+}
+
+spec fn Account.has_redo_cost_of(self, before: Account, change: Int) -> Bool {
+  if @redo_cost is some(now) { before.redo_cost is some(was) and now == was + change }
+}
+
+// Whether a node is a branch of one that the search from `top` has gone through.
+spec fn Ledger.is_due(self, node: Int, top: Int, skipped: Int?, done: [Bool]) -> Bool {
+  if not (root < node < @accounts.size and done.size == @accounts.size) { return false }
+  parent = @accounts[node].parent
+  @is_branch(node)
+    and if parent == top { node != skipped } else { done[parent] and not @history.is_saved(parent) }
+}
+
+// Once nothing is pending, the branches have led the search to every saved state in its reach.
+proof fn search_is_complete(ledger: Ledger, node: Int, top: Int, skipped: Int?, done: [Bool]) {
+  require ledger.branches_are_current(), done.size == ledger.accounts.size, 0 <= node < done.size
+  require every other in 0..done.size {
+    done[other] or not ledger.is_due(other, top, skipped, done)
+  }
+
+  decreases node
+  claim if ledger.accounts[node].leads_to_saved()
+      and rework.is_searched(ledger.history, node, top, skipped) {
+    done[node]
+  }
+
+  if node != root {
+    search_is_complete(ledger, ledger.accounts[node].parent, top, skipped, done)
   }
 }
 

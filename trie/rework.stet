@@ -1,8 +1,8 @@
 // Says what rework is, in the spec's words, and proves the facts that let the ledger keep it up to
 // date without going over every request.
 
-import ./history { History }
-import ./paths { root }
+import ./history { History, path_descends }
+import ./paths { end_of, root }
 
 // What the loss of a saved state would add to the work of all the requests that were counted.
 pub spec fn loss(history: History, node: Int) -> Int {
@@ -214,4 +214,126 @@ proof fn requests_add_demand_below(
     requests_add_demand_below(before, after, end, added, node, limit - 1)
     if before.has(limit - 1) { ways_are_kept(before, after, limit - 1, node) }
   }
+}
+
+// A new state takes its own redo cost off those of the nodes just beneath it.
+pub proof fn state_shortens_redo(without: History, within: History, node: Int) {
+  require saves(without, within, node)
+  claim redo_cost(within, node) == work(without, node) == redo_cost(without, node)
+  claim every other in 0..within.places.size {
+    redo_cost(without, other)
+        == redo_cost(within, other)
+          + if is_searched(within, other, node, none) { redo_cost(within, node) } else { 0 }
+      and is_searched(without, other, node, none) == is_searched(within, other, node, none)
+  } by {
+    state_spares_work(without, within, node, within.parent(other))
+    state_stops_requests(without, within, node, within.parent(other), node)
+    search_goes_just_beneath(within, other, node)
+    search_goes_just_beneath(without, other, node)
+  }
+
+  state_spares_work(without, within, node, within.parent(node))
+}
+
+// Whether a search down from `top` comes to a node. It stops at saved states, and may skip a child.
+pub spec fn is_searched(history: History, node: Int, top: Int, skipped: Int?) -> Bool {
+  decreases node
+  claim if result { top < node }
+
+  if node == root or not history.has(node) { return false }
+  parent = history.parent(node)
+  if parent == top { return node != skipped }
+  not history.is_saved(parent) and is_searched(history, parent, top, skipped)
+}
+
+proof fn search_goes_just_beneath(history: History, node: Int, top: Int) {
+  require history.has(node)
+  decreases node
+  claim is_searched(history, node, top, none) == is_just_beneath(history, node, top)
+
+  if node != root { search_goes_just_beneath(history, history.parent(node), top) }
+}
+
+// New nodes and new requests don't change what anything costs.
+pub proof fn redo_costs_are_kept(before: History, after: History) {
+  require keeps_ways(before, after)
+  require every node in 0..before.places.size { after.cost(node) == before.cost(node) }
+  claim every node in 0..before.places.size {
+    redo_cost(after, node) == redo_cost(before, node)
+  } by {
+    work_is_kept(before, after, before.parent(node))
+  }
+}
+
+proof fn work_is_kept(before: History, after: History, end: Int) {
+  require keeps_ways(before, after), before.has(end)
+  require every node in 0..before.places.size { after.cost(node) == before.cost(node) }
+  decreases end
+  claim work(after, end) == work(before, end)
+
+  if end != root { work_is_kept(before, after, before.parent(end)) }
+}
+
+// Whether a node is another one, or anywhere beneath it. Nothing is under none.
+pub spec fn is_under(history: History, node: Int, top: Int?) -> Bool {
+  decreases node
+  claim if result { top is some(it) and it <= node }
+
+  node == top
+    or (node != root and history.has(node) and is_under(history, history.parent(node), top))
+}
+
+// The second history has other costs than the first only along a path.
+pub spec fn recosts(before: History, after: History, path: [Int]) -> Bool {
+  after.differs_only_in_costs(before)
+    and after.is_path(path)
+    and every node in 0..after.places.size {
+      path.has(node) or after.cost(node) == before.cost(node)
+    }
+}
+
+// Take the nodes that leave a path after some of its steps. Those that a search from there comes to
+// are changed by as much as the work up to there, and the rest aren't changed.
+pub proof fn new_costs_spread(before: History, after: History, path: [Int], done: Int) {
+  require recosts(before, after, path), 0 <= done <= path.size
+
+  spec top = end_of(path, done)
+  claim every node in 0..after.places.size {
+    spreads_to(before, after, node, top, path.get(done))
+  } by {
+    new_costs_spread_to(before, after, path, done, node)
+  }
+}
+
+pub spec fn spreads_to(before: History, after: History, node: Int, top: Int, next: Int?) -> Bool {
+  change = redo_cost(after, node) - redo_cost(before, node)
+  leaves_here = node != top and is_under(after, node, top) and not is_under(after, node, next)
+  (not is_under(after, node, next) or (node != top and is_under(after, node, top)))
+    and (top != root or is_under(after, node, top))
+    and if is_searched(after, node, top, next) {
+      leaves_here and change == work(after, top) - work(before, top)
+    } else {
+      not leaves_here or change == 0
+    }
+}
+
+proof fn new_costs_spread_to(before: History, after: History, path: [Int], done: Int, node: Int) {
+  require recosts(before, after, path), 0 <= done <= path.size, after.has(node)
+  decreases node
+  claim spreads_to(before, after, node, end_of(path, done), path.get(done))
+
+  path_descends(after, path)
+  if node != root {
+    new_costs_spread_to(before, after, path, done, after.parent(node))
+  }
+
+  if path.find(node) is some(at) and at >= done { path_stays_under(after, path, done, at) }
+}
+
+proof fn path_stays_under(tree: History, path: [Int], from: Int, to: Int) {
+  require tree.is_path(path), 0 <= from <= to < path.size
+  decreases to
+  claim is_under(tree, path[to], path[from])
+
+  if to > from { path_stays_under(tree, path, from, to - 1) }
 }
