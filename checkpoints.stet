@@ -8,6 +8,7 @@ pub module
 import ./trie/ledger { Ledger }
 import ./trie/paths { Node, Paths, root }
 import ./trie/ranking { Candidate }
+import ./trie/rework { loss }
 import ./trie/shelf { Held, Shelf }
 
 // What it takes to run a step once, in any one unit, such as milliseconds. It's never negative.
@@ -70,6 +71,10 @@ pub type Trie<Step: Key + Copy + Owned, State: Owned> {
   // Just the unpinned states are in line to be dropped.
   claim every node: Node { @ledger.ranking.size_of(node) == @shelf.droppable_size(node) }
   claim every method { @budget() == (old self).budget() }
+  // Only recording changes the sequences, their costs or their counts.
+  claim every method except [record] {
+    identical(@paths, old @paths) and @ledger.history.differs_only_in_states(old @ledger.history)
+  }
   // A pinned state stays as it is until it's unpinned.
   claim every pub method except [unpin] {
     every node, held in (old @shelf).held {
@@ -80,7 +85,11 @@ pub type Trie<Step: Key + Copy + Owned, State: Owned> {
 // The budget is in the same unit as the states' sizes, such as bytes.
 pub fn Trie.new(budget: Size) -> Trie<Step, State> {
   claim result.budget() == budget and result.used() == 0
-  claim every beginning: List<Step> { result.held_at(beginning) is none }
+  claim every beginning: List<Step> {
+    result.held_at(beginning) is none
+      and result.requests_for(beginning) == 0
+      and (beginning.is_empty() or result.cost_at(beginning) is none)
+  }
 
   Trie { paths: Paths.new(), ledger: Ledger.new(), shelf: Shelf.new(budget) }
 }
@@ -387,6 +396,17 @@ pub fn Trie.remove(edit self, beginning: [Step]) -> State? fails Problem {
 
 // Describes the state that's saved for exactly this beginning, if there is one.
 pub fn Trie.checkpoint(self, beginning: [Step]) -> Checkpoint? {
+  claim match @held_at(beginning) {
+    some(held) =>
+      result is some(found) and found.size == held.size and found.is_pinned == held.is_pinned
+    none => result is none
+  }
+
+  // The rework is what the state's loss would add now, whatever has changed above or beneath it.
+  claim if result is some(found) {
+    @paths.node_of(beginning) is some(node) and found.rework == loss(@ledger.history, node)
+  }
+
   node = try @paths.find(beginning)
   held = try @shelf.held.get(node)
   Checkpoint { size: held.size, rework: @ledger.rework(node), is_pinned: held.is_pinned }

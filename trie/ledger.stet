@@ -30,6 +30,10 @@ fn Account.is_saved(self) -> Bool { @redo_cost is not none }
 
 fn Account.leads_to_saved(self) -> Bool { @is_saved() or not @branches.is_empty() }
 
+fn Account.rework(self) -> i128 {
+  i128(@demand) * (@redo_cost else panic("only a saved state has rework"))
+}
+
 pub type Ledger {
   accounts: List<Account>,
   pub readonly ranking: Ranking = Ranking.new(),
@@ -50,7 +54,14 @@ pub type Ledger {
         and @accounts[branch].branch_at == at
     }
   }
-  claim every node: Node { @ranking.size_of(node) == 0 or @history.is_saved(node) }
+  // A state is ranked by the numbers that its account has now.
+  claim every node: Node {
+    if @ranking.get(node) is some(candidate) {
+      node < @accounts.size
+        and @accounts[node].redo_cost is some(redo_cost)
+        and candidate.rework == @accounts[node].demand * redo_cost
+    }
+  }
 
 // Holds between the calls of other modules.
 pub spec fn Ledger.is_sound(self) -> Bool {
@@ -116,8 +127,10 @@ pub fn Ledger.cost(self, node: Node) -> Cost {
 
 // Returns the rework that the loss of a saved state would add.
 pub fn Ledger.rework(self, node: Node) -> i128 {
-  account = @accounts[node]
-  i128(account.demand) * (account.redo_cost else panic("only a saved state has rework"))
+  proved require @is_sound() and @history.is_saved(node)
+  claim result == rework.loss(@history, node) by { rework.loss_is_a_product(@history, node) }
+
+  @accounts[node].rework()
 }
 
 // Whether all the costs and all the requests would each still add up to an Int. While they do, no
@@ -278,7 +291,8 @@ pub fn Ledger.rank(edit self, node: Node, size: Size) {
   claim @ranking.size_of(node) == size and @ranking.same_but_for(old @ranking, node)
 
   if size == 0 { return }
-  @ranking.add(Candidate { node, rework: @rework(node), size, arrival: @accounts[node].arrival })
+  account = @accounts[node]
+  @ranking.add(Candidate { node, rework: account.rework(), size, arrival: account.arrival })
 }
 
 // Keeps a saved state from being dropped.
@@ -396,7 +410,7 @@ fn Ledger.add_demand(edit self, start: Node, change: Int) {
     invariant @history.has(node) and @lacks_demand(node, change)
 
     @accounts[node].demand += change
-    if @accounts[node].is_saved() { return @ranking.set_rework(node, @rework(node)) }
+    if @accounts[node].is_saved() { return @ranking.set_rework(node, @accounts[node].rework()) }
     if node == root { return }
     node = @accounts[node].parent
   }
@@ -416,7 +430,7 @@ fn Ledger.add_redo_cost(edit self, node: Node, change: Int) {
 
   edit redo_cost = @accounts[node].redo_cost else panic("only a saved state has a redo cost")
   redo_cost += change
-  @ranking.set_rework(node, @rework(node))
+  @ranking.set_rework(node, @accounts[node].rework())
 }
 
 // Changes the redo cost of the nearest saved states beneath a node, on all but a skipped branch.
