@@ -5,6 +5,7 @@
 
 pub module
 
+import ./trie/contest { Contest }
 import ./trie/ledger { Ledger }
 import ./trie/paths { Node, Paths, root }
 import ./trie/ranking { Candidate }
@@ -245,6 +246,28 @@ pub fn Trie.offer(
     result is :saved([]) and @used() == before.used() + size
   }
 
+  // An offer has no room just if the pinned states leave too little. If they leave enough, a pinned
+  // offer is saved.
+  claim if succeeds and before.held_at(beginning) is none {
+    (result is :no_room(_)) == (before.shelf.pinned_size + size > @budget())
+      and not (pinned and result is :not_worth_it(_))
+  }
+
+  // Each state that goes is of least worth at its turn, and space is still short then. An offer is
+  // only declined if its own turn comes.
+  claim if succeeds and before.paths.node_of(beginning) is some(node) {
+    match result {
+      :saved(dropped) => before.contest(node, size, pinned).is_settled_by(before.nodes_of(dropped))
+      :not_worth_it(_) => before.contest(node, size, pinned).is_lost_by(node)
+      :already_held(_) | :no_room(_) => true
+    }
+  }
+
+  // The last state to go couldn't have stayed.
+  claim if succeeds and result is :saved(dropped) and dropped.last() is some(last) {
+    before.held_at(last.beginning) is some(held) and @used() + held.size > @budget()
+  }
+
   // Any other state is as it was, or else it wasn't pinned and has gone.
   claim every other: List<Step> {
     other == beginning
@@ -286,6 +309,7 @@ pub fn Trie.offer(
   shortfall = @shelf.used + size - @shelf.budget
   victims = @ledger.admit(node, size, pinned, shortfall) else return :not_worth_it(state)
   dropped = hand_back(edit @shelf, @paths, victims)
+  prove before.nodes_of(dropped) == ledger.nodes_of(victims)
   @shelf.put(node, state, size, pinned)
   :saved(dropped)
 }
@@ -463,6 +487,17 @@ spec fn Trie.cost_at(self, beginning: [Step]) -> Int? {
 spec fn Trie.requests_for(self, steps: [Step]) -> Int {
   node = @paths.node_of(steps) else return 0
   @ledger.history.requests(node)
+}
+
+// The contest that starts when a state is offered for a node.
+spec fn Trie.contest(self, node: Node, size: Size, is_pinned: Bool) -> Contest {
+  require node < @paths.node_count()
+
+  @ledger.contest(node, if is_pinned { 0 } else { size }, @used() + size - @budget())
+}
+
+spec fn Trie.nodes_of(self, dropped: [Dropped<Step, State>]) -> List<Int> {
+  dropped.map(gone => Int(@paths.node_of(gone.beginning) else root))
 }
 
 // Whether these are the costs of the first steps, up to one that hasn't been recorded.

@@ -2,9 +2,10 @@
 // that resume from it, times the cost of the steps since the saved state above it. Both numbers are
 // kept up to date, and a change only goes as far as the nearest saved states above and beneath.
 
+import ./contest { Contest }
 import ./history { History, Place }
 import ./paths { Node, end_of, root }
-import ./ranking { Candidate, Ranking }
+import ./ranking { Candidate, Ranking, is_worth_at_most }
 import ./rework
 
 // What it takes to run a step once, in any one unit, such as milliseconds.
@@ -226,6 +227,15 @@ pub fn Ledger.admit(
 
   claim if result is some(dropped) { dropped.sum(victim => victim.size) >= shortfall }
   claim if result is some(dropped) and shortfall <= 0 { dropped.is_empty() }
+  claim if result is some(dropped) and dropped.last() is some(last) {
+    dropped.sum(victim => victim.size) - last.size < shortfall
+  }
+
+  spec start = (old self).contest(node, if is_pinned { 0 } else { size }, shortfall)
+  claim match result {
+    some(dropped) => start.is_settled_by(nodes_of(dropped))
+    none => start.is_lost_by(node)
+  }
 
   @accounts[node].arrival = @arrivals
   @arrivals += 1
@@ -233,7 +243,12 @@ pub fn Ledger.admit(
   if not is_pinned { @rank(node, size) }
 
   var victims = List<Candidate>(), freed = 0
+  spec var left = start
   while freed < shortfall {
+    invariant start.drops(nodes_of(victims)) and left == start.after(nodes_of(victims))
+    invariant @agrees_with(left) and left.shortfall == shortfall - freed
+    invariant freed == victims.sum(victim => victim.size)
+    invariant if victims.last() is some(last) { freed - last.size < shortfall }
     invariant @is_sound() and @history.differs_only_in_states(old @history)
     invariant every other: Node {
       @history.is_saved(other)
@@ -244,18 +259,59 @@ pub fn Ledger.admit(
     invariant @ranking.size_of(node) == if is_pinned { 0 } else { size }
 
     victim = @ranking.first() else panic("the ranked states take up at least the shortfall")
+    proof first_is_next(self, left, victim)
     @drop(victim.node)
     if victim.node == node {
       @restore(victims)
       return none
     }
 
+    spec earlier = nodes_of(victims)
     victims.push(victim)
+    prove nodes_of(victims) == earlier + [victim.node]
     freed += victim.size
+    spec left = left.without(victim.node)
   }
 
   victims
 }
+
+// The contest that starts when a state is offered. Its size counts as 0 if it's pinned.
+pub spec fn Ledger.contest(self, node: Int, size: Int, shortfall: Int) -> Contest {
+  require @history.has(node)
+
+  sizes = range_list(0, @accounts.size).map(other => @ranking.size_of(Node(other)))
+  Contest {
+    history: @history.with_saved(node, true),
+    sizes: sizes.with_item_at(node, size),
+    shortfall,
+  }
+}
+
+spec fn Ledger.agrees_with(self, left: Contest) -> Bool {
+  left.history == @history
+    and every node in 0..@accounts.size { left.sizes[node] == @ranking.size_of(Node(node)) }
+}
+
+// The first state in the ranking is the one that the spec's rule picks.
+proof fn first_is_next(ledger: Ledger, left: Contest, first: Candidate) {
+  require ledger.is_sound(), ledger.agrees_with(left), left.shortfall > 0
+  require ledger.ranking.get(first.node) == first
+  require every node: Node {
+    if ledger.ranking.get(node) is some(other) { is_worth_at_most(first, other) }
+  }
+
+  claim left.is_next(first.node)
+
+  unfold left.is_next(first.node)
+  prove every node: Node {
+    if ledger.ranking.get(node) is some(other) { other.rework == rework.loss(left.history, node) }
+  } by {
+    rework.loss_is_a_product(left.history, node)
+  }
+}
+
+pub spec fn nodes_of(victims: [Candidate]) -> List<Int> { victims.map(victim => Int(victim.node)) }
 
 fn Ledger.restore(edit self, victims: [Candidate]) {
   proved require @is_sound() and are_distinct(victims)
