@@ -5,6 +5,9 @@
 
 pub module
 
+must not panic
+must terminate
+
 import ./trie/contest { Contest }
 import ./trie/ledger { Ledger }
 import ./trie/paths { Node, Paths, root }
@@ -307,6 +310,7 @@ pub fn Trie.offer(
   if size > @shelf.budget - @shelf.pinned_size { return :no_room(state) }
 
   shortfall = @shelf.used + size - @shelf.budget
+  proof shelf.unpinned_sizes_add_up(@shelf, @ledger.droppable_sizes())
   victims = @ledger.admit(node, size, pinned, shortfall) else return :not_worth_it(state)
   dropped = hand_back(edit @shelf, @paths, victims)
   prove before.nodes_of(dropped) == ledger.nodes_of(victims)
@@ -316,19 +320,19 @@ pub fn Trie.offer(
 
 // Takes the victims' states off the shelf.
 fn hand_back<Step: Key + Copy + Owned, State: Owned>(
-  edit shelf: Shelf<State>,
+  edit states: Shelf<State>,
   shape: Paths<Step>,
   victims: [Candidate],
 ) -> List<Dropped<Step, State>> {
-  spec before = old shelf
+  spec before = old states
 
   proved require ledger.are_distinct(victims)
   proved require every victim in victims {
     victim.node < shape.node_count() and before.droppable_size(victim.node) == victim.size
   }
 
-  claim result.size == victims.size and shelf.budget == before.budget
-  claim shelf.used == before.used - victims.sum(victim => victim.size)
+  claim result.size == victims.size and states.budget == before.budget
+  claim states.used == before.used - victims.sum(victim => victim.size)
   claim every at, gone in result {
     shape.node_of(gone.beginning) == victims[at].node
       and before.held.get(victims[at].node) is some(held)
@@ -337,15 +341,15 @@ fn hand_back<Step: Key + Copy + Owned, State: Owned>(
 
   claim every node: Node {
     if ledger.is_among(node, victims) {
-      not shelf.held.has(node) and any gone in result { shape.node_of(gone.beginning) == node }
+      not states.held.has(node) and any gone in result { shape.node_of(gone.beginning) == node }
     } else {
-      identical(shelf.held.get(node), before.held.get(node))
+      identical(states.held.get(node), before.held.get(node))
     }
   }
 
   var dropped = List<Dropped<Step, State>>()
   for at, victim in victims {
-    invariant shelf.used == before.used - victims[..at].sum(gone => gone.size)
+    invariant states.used == before.used - victims[..at].sum(gone => gone.size)
     invariant dropped.size == at
     invariant every i, gone in dropped {
       shape.node_of(gone.beginning) == victims[i].node
@@ -353,15 +357,15 @@ fn hand_back<Step: Key + Copy + Owned, State: Owned>(
         and identical(gone.state, held.state)
     }
 
-    invariant every i, other in victims { shelf.held.has(other.node) == (i >= at) }
+    invariant every i, other in victims { states.held.has(other.node) == (i >= at) }
     invariant every other: Node {
-      identical(shelf.held.get(other), before.held.get(other))
-        or (ledger.is_among(other, victims) and not shelf.held.has(other))
+      identical(states.held.get(other), before.held.get(other))
+        or (ledger.is_among(other, victims) and not states.held.has(other))
     }
 
     dropped.push(Dropped {
       beginning: shape.steps_to(victim.node),
-      state: shelf.remove(victim.node),
+      state: states.remove(victim.node),
     })
   }
 

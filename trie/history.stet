@@ -12,8 +12,10 @@ pub spec data Place {
 } where parent >= 0 and cost >= 0 and requests >= 0
 
 // Has a Place for each node.
-pub spec data History { places: List<Place> }
-  where places.size > 0 and every node in 1..places.size { places[node].parent < node }
+pub spec type History { pub readonly places: List<Place> }
+  claim @places.size > 0 and every node in 1..@places.size { @places[node].parent < node }
+
+pub spec fn History.new() -> History { History { places: [Place { parent: root }] } }
 
 pub spec fn History.has(self, node: Int) -> Bool { 0 <= node < @places.size }
 

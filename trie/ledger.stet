@@ -3,7 +3,7 @@
 // kept up to date, and a change only goes as far as the nearest saved states above and beneath.
 
 import ./contest { Contest }
-import ./history { History, Place }
+import ./history { History }
 import ./paths { Node, end_of, root }
 import ./ranking { Candidate, Ranking, is_worth_at_most }
 import ./rework
@@ -20,7 +20,7 @@ type Account {
   // If a state is saved here, the cost of making it again from the saved state above, or the root.
   redo_cost: Int? = none,
   // How many offers were weighed before the latest one here.
-  arrival: Size = 0,
+  arrival: u64 = 0,
   // The children with a saved state at or beneath them, so that a search for those skips the rest.
   branches: List<Node> = [],
   // Where this node is among its parent's branches, while it's one of them.
@@ -32,6 +32,8 @@ fn Account.is_saved(self) -> Bool { @redo_cost is not none }
 fn Account.leads_to_saved(self) -> Bool { @is_saved() or not @branches.is_empty() }
 
 fn Account.rework(self) -> i128 {
+  proved require @is_saved()
+
   i128(@demand) * (@redo_cost else panic("only a saved state has rework"))
 }
 
@@ -40,7 +42,8 @@ pub type Ledger {
   pub readonly ranking: Ranking = Ranking.new(),
   total_cost: i128 = 0,
   total_requests: Int = 0,
-  arrivals: Size = 0,
+  // This only breaks ties, so after 2^64 offers it starts again, and doesn't stop the program.
+  arrivals: u64 = 0,
   pub readonly history: ProofOnly<History>,
 }
   claim @accounts.size == @history.places.size
@@ -48,6 +51,8 @@ pub type Ledger {
     account.parent == @history.parent(node) and account.is_saved() == @history.is_saved(node)
   }
   claim @accounts[root].parent == root
+  claim every account in @accounts { account.demand >= 0 and (account.redo_cost else 0) >= 0 }
+  claim @history.has_room_for(0, 0)
   claim every node, account in @accounts {
     every at, branch in account.branches {
       root < branch < @accounts.size
@@ -105,18 +110,14 @@ spec fn Ledger.costs_are_current(self) -> Bool {
 }
 
 spec fn Ledger.totals_are_current(self) -> Bool {
-  @total_cost == @history.total_cost() <= Int.max_value()
-    and @total_requests == @history.total_requests()
+  @total_cost == @history.total_cost() and @total_requests == @history.total_requests()
 }
 
 pub fn Ledger.new() -> Ledger {
   claim every node: Node { result.ranking.size_of(node) == 0 }
-  claim result.is_sound() and result.history.places == [Place { parent: root }]
+  claim result.is_sound() and result.history == History.new()
 
-  Ledger {
-    accounts: [Account { parent: root }],
-    history: proof_only(History { places: [Place { parent: root }] }),
-  }
+  Ledger { accounts: [Account { parent: root }], history: proof_only(History.new()) }
 }
 
 pub fn Ledger.cost(self, node: Node) -> Cost {
@@ -140,6 +141,9 @@ pub fn Ledger.can_count(self, replaced: [Cost], costs: [Cost], requests: Size) -
   proved require @is_sound()
   claim result == @history.has_room_for(costs.sum() - replaced.sum(), requests)
 
+  prove 0 <= @total_cost <= Int.max_value()
+  proof sum_bounds(costs, cost => cost, 0, Int.max_value())
+  proof sum_bounds(replaced, cost => cost, 0, Int.max_value())
   added = costs.sum(cost => i128(cost)) - replaced.sum(cost => i128(cost))
   @total_cost + added <= Int.max_value() and @total_requests.checked_add(requests) is not none
 }
@@ -208,7 +212,8 @@ pub fn Ledger.admit(
   shortfall: Int,
 ) -> List<Candidate>? {
   proved require @is_sound() and @history.has(node) and not @history.is_saved(node)
-  proved require @ranking.size_of(node) == 0
+  spec start = (old self).contest(node, if is_pinned { 0 } else { size }, shortfall)
+  proved require shortfall <= Size.largest() and shortfall <= start.sizes.sum()
   claim @is_sound() and @history.differs_only_in_states(old @history)
   claim every other: Node {
     @history.is_saved(other) == match result {
@@ -231,14 +236,13 @@ pub fn Ledger.admit(
     dropped.sum(victim => victim.size) - last.size < shortfall
   }
 
-  spec start = (old self).contest(node, if is_pinned { 0 } else { size }, shortfall)
   claim match result {
     some(dropped) => start.is_settled_by(nodes_of(dropped))
     none => start.is_lost_by(node)
   }
 
   @accounts[node].arrival = @arrivals
-  @arrivals += 1
+  @arrivals = @arrivals +% 1
   @save(node)
   if not is_pinned { @rank(node, size) }
 
@@ -247,6 +251,7 @@ pub fn Ledger.admit(
   while freed < shortfall {
     invariant start.drops(nodes_of(victims)) and left == start.after(nodes_of(victims))
     invariant @agrees_with(left) and left.shortfall == shortfall - freed
+    invariant left.shortfall <= left.sizes.sum()
     invariant freed == victims.sum(victim => victim.size)
     invariant if victims.last() is some(last) { freed - last.size < shortfall }
     invariant @is_sound() and @history.differs_only_in_states(old @history)
@@ -280,12 +285,12 @@ pub fn Ledger.admit(
 pub spec fn Ledger.contest(self, node: Int, size: Int, shortfall: Int) -> Contest {
   require @history.has(node)
 
-  sizes = range_list(0, @accounts.size).map(other => @ranking.size_of(Node(other)))
-  Contest {
-    history: @history.with_saved(node, true),
-    sizes: sizes.with_item_at(node, size),
-    shortfall,
-  }
+  sizes = @droppable_sizes().with_item_at(node, size)
+  Contest { history: @history.with_saved(node, true), sizes, shortfall }
+}
+
+pub spec fn Ledger.droppable_sizes(self) -> List<Int> {
+  range_list(0, @accounts.size).map(node => @ranking.size_of(Node(node)))
 }
 
 spec fn Ledger.agrees_with(self, left: Contest) -> Bool {
@@ -382,6 +387,7 @@ pub fn Ledger.drop(edit self, node: Node) {
   @history = proof_only(@history.with_saved(node, false))
   proof rework.state_takes_demand(@history, old @history, node)
   proof rework.state_shortens_redo(@history, old @history, node)
+  proof rework.totals_are_bounds(@history)
   @ranking.remove(node)
   @unlink_branch(node)
   if node != root { @add_demand(@accounts[node].parent, @accounts[node].demand) }
@@ -400,6 +406,8 @@ fn Ledger.set_costs(edit self, path: [Node], costs: [Cost]) {
   @history = proof_only(before.with_costs(path, costs))
   proof rework.requests_add_demand(before, @history, root, 0)
   proof rework.new_costs_spread(before, @history, path, 0)
+  proof rework.totals_are_bounds(before)
+  proof rework.totals_are_bounds(@history)
   var change = 0
   for at, node in path {
     invariant change
@@ -423,7 +431,11 @@ fn Ledger.set_costs(edit self, path: [Node], costs: [Cost]) {
     invariant @total_cost
       == before.total_cost() + costs[..at].sum() - path[..at].sum(other => before.cost(other))
 
+    invariant -at * Int.max_value() <= @total_cost <= (at + 1) * Int.max_value()
+
     proof rework.new_costs_spread(before, @history, path, at + 1)
+    proof rework.work_grows(@history, path, at)
+    proof rework.work_grows(before, path, at)
     step_change = costs[at] - replace(edit @accounts[node].cost, costs[at])
     @total_cost += step_change
     change += step_change
@@ -442,6 +454,7 @@ fn Ledger.cost_since_saved(self, end: Node) -> Int {
   proved require @history.has(end) and @costs_are_current()
   claim result == rework.work(@history, end)
 
+  proof rework.totals_are_bounds(@history)
   var node = end, total = 0
   while node != root and not @accounts[node].is_saved() {
     decreases node
@@ -460,6 +473,7 @@ fn Ledger.add_demand(edit self, start: Node, change: Int) {
   proved require @history.has(start) and @lacks_demand(start, change)
   claim @demands_are_current() and @ranking.same_members(old @ranking)
 
+  proof rework.totals_are_bounds(@history)
   var node = start
   loop {
     decreases node
@@ -481,7 +495,7 @@ spec fn Ledger.lacks_demand(self, start: Node, change: Int) -> Bool {
 }
 
 fn Ledger.add_redo_cost(edit self, node: Node, change: Int) {
-  proved require @history.is_saved(node)
+  proved require @history.is_saved(node) and @accounts[node].can_take(change)
   claim @ranking.same_members(old @ranking)
 
   edit redo_cost = @accounts[node].redo_cost else panic("only a saved state has a redo cost")
@@ -494,6 +508,10 @@ fn Ledger.add_redo_cost_beneath(edit self, top: Node, change: Int, skipped: Node
   spec before = old self
 
   proved require @history.has(top) and @branches_are_current()
+  proved require every node, account in @accounts {
+    if rework.is_searched(@history, node, top, skipped) { account.can_take(change) }
+  }
+
   claim @branches_are_current() and @ranking.same_members(old @ranking)
   claim every node, account in @accounts {
     account.has_redo_cost_of(
@@ -538,6 +556,10 @@ fn Ledger.add_redo_cost_beneath(edit self, top: Node, change: Int, skipped: Node
   } by {
     search_is_complete(before, node, top, skipped, done)
   }
+}
+
+spec fn Account.can_take(self, change: Int) -> Bool {
+  if @redo_cost is some(redo_cost) { 0 <= redo_cost + change <= Int.max_value() }
 }
 
 spec fn Account.has_redo_cost_of(self, before: Account, change: Int) -> Bool {

@@ -7,7 +7,7 @@ pub data Candidate {
   node: Node,
   rework: i128,
   size: Size,
-  arrival: Size,  // It's larger for a state that was offered later.
+  arrival: u64,  // It's larger for a state that was offered later.
 } where rework >= 0 and size > 0
 
 // Whether `a` is dropped before `b`. In a tie the newer state goes, so that equals don't keep

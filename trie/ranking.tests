@@ -18,7 +18,7 @@ type Change = set(FewNodes, u8) | remove(FewNodes)
 test "states leave in order, however they were changed" (start: List<u8>, changes: List<Change>) {
   var ranking = Ranking.new(), reworks = Map<Int, u8>()
   for node, rework in start {
-    ranking.add(Candidate { node, rework, size: 1, arrival: node })
+    ranking.add(Candidate { node, rework, size: 1, arrival: u64(node) })
     reworks[node] = rework
   }
 

@@ -62,6 +62,38 @@ spec fn demand_below(history: History, node: Int, limit: Int) -> Int {
     + if reaches(history, end, node) { history.requests(end) } else { 0 }
 }
 
+// No amount is more than the total that it's part of, so none overflows while the totals don't.
+pub proof fn totals_are_bounds(history: History) {
+  claim every node in 0..history.places.size {
+    work(history, node) <= history.total_cost() and redo_cost(history, node) <= history.total_cost()
+  } by {
+    redo_cost_is_bounded(history, node)
+  }
+
+  claim every node in 0..history.places.size {
+    0 <= demand(history, node) <= history.total_requests()
+  } by {
+    unfold demand(history, node)
+    demand_is_bounded(history, node, history.places.size)
+  }
+}
+
+proof fn redo_cost_is_bounded(history: History, node: Int) {
+  require history.has(node)
+  decreases node
+  claim redo_cost(history, node) <= history.places[..node + 1].sum(place => place.cost)
+
+  if node != root { redo_cost_is_bounded(history, history.parent(node)) }
+}
+
+proof fn demand_is_bounded(history: History, node: Int, limit: Int) {
+  require 0 <= limit <= history.places.size
+  decreases limit
+  claim demand_below(history, node, limit) <= history.places[..limit].sum(place => place.requests)
+
+  if limit > 0 { demand_is_bounded(history, node, limit - 1) }
+}
+
 // The ledger's two numbers multiply to give the loss.
 pub proof fn loss_is_a_product(history: History, node: Int) {
   require history.is_saved(node)
@@ -290,6 +322,16 @@ pub spec fn recosts(before: History, after: History, path: [Int]) -> Bool {
     and every node in 0..after.places.size {
       path.has(node) or after.cost(node) == before.cost(node)
     }
+}
+
+// A step along a path adds its cost to the work, unless it comes to a saved state.
+pub proof fn work_grows(history: History, path: [Int], at: Int) {
+  require history.is_path(path), 0 <= at < path.size
+
+  spec node = path[at]
+  claim redo_cost(history, node) == work(history, end_of(path, at)) + history.cost(node)
+  claim work(history, end_of(path, at + 1))
+    == if history.is_saved(node) { 0 } else { redo_cost(history, node) }
 }
 
 // Take the nodes that leave a path after some of its steps. Those that a search from there comes to

@@ -44,3 +44,31 @@ pub fn Shelf.set_pinned(edit self, node: Node, is_pinned: Bool) {
 pub spec fn Shelf.droppable_size(self, node: Node) -> Int {
   if @held.get(node) is some(held) and not held.is_pinned { held.size } else { 0 }
 }
+
+// The states that aren't pinned take up the rest of what's used.
+pub proof fn unpinned_sizes_add_up<State: Owned>(shelf: Shelf<State>, sizes: [Int]) {
+  require every node, _ in shelf.held { node < sizes.size }
+  require every node, size in sizes { size == shelf.droppable_size(Node(node)) }
+  claim sizes.sum() >= shelf.used - shelf.pinned_size
+
+  entries = shelf.held.entry_list()
+  covers_entries(entries, sizes)
+  prove entries.sum(entry => entry.value.size)
+    == entries.sum(entry => if entry.value.is_pinned { entry.value.size } else { 0 })
+      + entries.sum(entry => if entry.value.is_pinned { 0 } else { entry.value.size })
+}
+
+proof fn covers_entries<State: Owned>(entries: [MapEntry<Node, Held<State>>], sizes: [Int]) {
+  require entries.all_distinct(entry => entry.key), every size in sizes { size >= 0 }
+  require every entry in entries {
+    entry.key < sizes.size and (entry.value.is_pinned or sizes[entry.key] == entry.value.size)
+  }
+
+  decreases entries.size
+  claim sizes.sum()
+    >= entries.sum(entry => if entry.value.is_pinned { 0 } else { entry.value.size })
+
+  if entries.last() is some(last) {
+    covers_entries(entries[..entries.size - 1], sizes.with_item_at(last.key, 0))
+  }
+}
