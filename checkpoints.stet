@@ -2,11 +2,11 @@
 // within a size budget, and says where to resume.
 //
 // A *beginning* is the first few steps of a sequence, from none of them to all of them.
+//
+// Each pub function claims that it ends and never panics. Don't use a `must not panic` line for
+// that: an importer's release would have to prove the generic code's guards without the claims.
 
 pub module
-
-must not panic
-must terminate
 
 import ./trie/contest { Contest }
 import ./trie/ledger { Ledger }
@@ -88,6 +88,9 @@ pub type Trie<Step: Key + Copy + Owned, State: Owned> {
 
 // The budget is in the same unit as the states' sizes, such as bytes.
 pub fn Trie.new(budget: Size) -> Trie<Step, State> {
+  claim never panics
+  claim terminates
+
   claim result.budget() == budget and result.used() == 0
   claim every beginning: List<Step> {
     result.held_at(beginning) is none
@@ -98,10 +101,18 @@ pub fn Trie.new(budget: Size) -> Trie<Step, State> {
   Trie { paths: Paths.new(), ledger: Ledger.new(), shelf: Shelf.new(budget) }
 }
 
-pub fn Trie.budget(self) -> Size { @shelf.budget }
+pub fn Trie.budget(self) -> Size {
+  claim never panics
+  claim terminates
+
+  @shelf.budget
+}
 
 // Returns the total size of the saved states.
 pub fn Trie.used(self) -> Size {
+  claim never panics
+  claim terminates
+
   claim result <= @budget()
 
   @shelf.used
@@ -110,6 +121,9 @@ pub fn Trie.used(self) -> Size {
 // Adds a sequence with the cost of each step, and counts a request for it. A step that was recorded
 // before, after the same beginning, takes the new cost. To correct costs only, pass `requests: 0`.
 pub fn Trie.record(edit self, steps: [Step], costs: [Cost], requests: Size = 1) fails Problem {
+  claim never panics
+  claim terminates
+
   spec before = old self
   spec added_cost = costs.sum() - before.known_costs(steps).sum()
 
@@ -169,6 +183,9 @@ pub fn Trie.record(edit self, steps: [Step], costs: [Cost], requests: Size = 1) 
 
 // Returns the costs of the longest beginning of `steps` that has been recorded.
 pub fn Trie.known_costs(self, steps: [Step]) -> List<Cost> {
+  claim never panics
+  claim terminates
+
   claim @are_known_costs(steps, result)
 
   var costs = List<Cost>(), node = root
@@ -186,6 +203,9 @@ pub fn Trie.known_costs(self, steps: [Step]) -> List<Cost> {
 // Returns the deepest saved state on the way of `steps`, and the steps that remain. The sequence
 // needn't have been recorded, and this doesn't count as a request.
 pub fn Trie.lookup(self, steps: [Step]) -> Resume<Step, State> {
+  claim never panics
+  claim terminates
+
   // The state belongs to an exact beginning, and no step is skipped or repeated.
   claim result.done <= steps.size and steps[..result.done] + result.remaining == steps
   claim match result.state {
@@ -228,6 +248,9 @@ pub fn Trie.offer(
   size: Size,
   pinned: Bool = false,
 ) -> Outcome<Step, State> fails Problem {
+  claim never panics
+  claim terminates
+
   spec before = old self
 
   claim fails == (@paths.node_of(beginning) is none)
@@ -375,6 +398,9 @@ fn hand_back<Step: Key + Copy + Owned, State: Owned>(
 // Keeps the state that's saved for this beginning until `unpin`. Pins aren't counted, so one
 // `unpin` undoes any number of them.
 pub fn Trie.pin(edit self, beginning: [Step]) fails Problem {
+  claim never panics
+  claim terminates
+
   claim match (old self).held_at(beginning) {
     some(held) => succeeds and @holds(beginning, held.state, held.size, true)
     none => fails and @held_at(beginning) is none
@@ -389,6 +415,9 @@ pub fn Trie.pin(edit self, beginning: [Step]) fails Problem {
 
 // Lets the state that's saved for this beginning be dropped again.
 pub fn Trie.unpin(edit self, beginning: [Step]) fails Problem {
+  claim never panics
+  claim terminates
+
   claim match (old self).held_at(beginning) {
     some(held) => succeeds and @holds(beginning, held.state, held.size, false)
     none => fails and @held_at(beginning) is none
@@ -404,6 +433,9 @@ pub fn Trie.unpin(edit self, beginning: [Step]) fails Problem {
 // Takes out the state that's saved for exactly this beginning, if there is one. It fails if that's
 // pinned.
 pub fn Trie.remove(edit self, beginning: [Step]) -> State? fails Problem {
+  claim never panics
+  claim terminates
+
   claim match (old self).held_at(beginning) {
     some(held) if held.is_pinned => fails and @holds_the_same(old self, beginning)
     some(held) => succeeds and result is some(state) and identical(state, held.state)
@@ -424,6 +456,9 @@ pub fn Trie.remove(edit self, beginning: [Step]) -> State? fails Problem {
 
 // Describes the state that's saved for exactly this beginning, if there is one.
 pub fn Trie.checkpoint(self, beginning: [Step]) -> Checkpoint? {
+  claim never panics
+  claim terminates
+
   claim match @held_at(beginning) {
     some(held) =>
       result is some(found) and found.size == held.size and found.is_pinned == held.is_pinned
@@ -442,6 +477,9 @@ pub fn Trie.checkpoint(self, beginning: [Step]) -> Checkpoint? {
 
 // Lists the beginnings that have a saved state, in no particular order.
 pub fn Trie.saved_beginnings(self) -> List<List<Step>> {
+  claim never panics
+  claim terminates
+
   claim every beginning in result { @held_at(beginning) is not none }
   claim result.all_distinct(beginning => beginning)
   claim every beginning: List<Step> {
