@@ -405,21 +405,13 @@ fn Ledger.set_costs(edit self, path: [Node], costs: [Cost]) {
   proof history.path_descends(before, path)
   @history = proof_only(before.with_costs(path, costs))
   proof rework.requests_add_demand(before, @history, root, 0)
-  proof rework.new_costs_spread(before, @history, path, 0)
-  proof rework.totals_are_bounds(before)
-  proof rework.totals_are_bounds(@history)
+  proof rework.new_costs_start_and_end(before, @history, path)
   var change = 0
   for at, node in path {
-    invariant change
-      == rework.work(@history, end_of(path, at)) - rework.work(before, end_of(path, at))
+    invariant change == rework.change_carried(before, @history, path, at)
     invariant every other, account in @accounts {
       if account.redo_cost is some(redo_cost) {
-        redo_cost
-          == if rework.is_under(@history, other, path.get(at)) {
-            rework.redo_cost(before, other)
-          } else {
-            rework.redo_cost(@history, other)
-          }
+        redo_cost == rework.redo_cost_midway(before, @history, path, at, other)
       }
     }
 
@@ -433,9 +425,8 @@ fn Ledger.set_costs(edit self, path: [Node], costs: [Cost]) {
 
     invariant -at * Int.max_value() <= @total_cost <= (at + 1) * Int.max_value()
 
-    proof rework.new_costs_spread(before, @history, path, at + 1)
-    proof rework.work_grows(@history, path, at)
-    proof rework.work_grows(before, path, at)
+    proof rework.new_costs_advance(before, @history, path, at)
+    prove @accounts[node].cost == before.cost(node) and costs[at] == @history.cost(node)
     step_change = costs[at] - replace(edit @accounts[node].cost, costs[at])
     @total_cost += step_change
     change += step_change

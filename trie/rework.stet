@@ -307,7 +307,7 @@ proof fn work_is_kept(before: History, after: History, end: Int) {
 }
 
 // Whether a node is another one, or anywhere beneath it. Nothing is under none.
-pub spec fn is_under(history: History, node: Int, top: Int?) -> Bool {
+spec fn is_under(history: History, node: Int, top: Int?) -> Bool {
   decreases node
   claim if result { top is some(it) and it <= node }
 
@@ -324,8 +324,72 @@ pub spec fn recosts(before: History, after: History, path: [Int]) -> Bool {
     }
 }
 
+// What a node's redo cost is while new costs are carried down a path. It's still the old one if the
+// node is under the next step.
+pub spec fn redo_cost_midway(
+  before: History,
+  after: History,
+  path: [Int],
+  done: Int,
+  node: Int,
+) -> Int {
+  opaque
+  if is_under(after, node, path.get(done)) {
+    redo_cost(before, node)
+  } else {
+    redo_cost(after, node)
+  }
+}
+
+// How much the new costs have changed the work up to some point on their path.
+pub spec fn change_carried(before: History, after: History, path: [Int], done: Int) -> Int {
+  opaque
+  work(after, end_of(path, done)) - work(before, end_of(path, done))
+}
+
+pub proof fn new_costs_start_and_end(before: History, after: History, path: [Int]) {
+  require recosts(before, after, path)
+  claim change_carried(before, after, path, 0) == 0
+  claim every node in 0..after.places.size {
+    redo_cost_midway(before, after, path, 0, node) == redo_cost(before, node)
+      and redo_cost_midway(before, after, path, path.size, node) == redo_cost(after, node)
+  } by {
+    new_costs_spread_to(before, after, path, 0, node)
+  }
+}
+
+// Each step changes its own node, and the nodes that a search from there comes to, off the path.
+pub proof fn new_costs_advance(before: History, after: History, path: [Int], at: Int) {
+  require recosts(before, after, path), 0 <= at < path.size
+  require before.has_room_for(0, 0), after.has_room_for(0, 0)
+
+  spec top = path[at]
+  spec change = change_carried(before, after, path, at) + after.cost(top) - before.cost(top)
+  claim change.abs() <= Int.max_value()
+  claim change_carried(before, after, path, at + 1) == if after.is_saved(top) { 0 } else { change }
+  claim every node in 0..after.places.size {
+    is_changed =
+      node == top or (not after.is_saved(top) and is_searched(after, node, top, path.get(at + 1)))
+    next = redo_cost_midway(before, after, path, at + 1, node)
+    0 <= next <= Int.max_value()
+      and next
+        == redo_cost_midway(before, after, path, at, node) + if is_changed { change } else { 0 }
+  } by {
+    unfold redo_cost_midway(before, after, path, at, node)
+    unfold redo_cost_midway(before, after, path, at + 1, node)
+    new_costs_spread_to(before, after, path, at + 1, node)
+  }
+
+  totals_are_bounds(before)
+  totals_are_bounds(after)
+  work_grows(before, path, at)
+  work_grows(after, path, at)
+  unfold change_carried(before, after, path, at)
+  unfold change_carried(before, after, path, at + 1)
+}
+
 // A step along a path adds its cost to the work, unless it comes to a saved state.
-pub proof fn work_grows(history: History, path: [Int], at: Int) {
+proof fn work_grows(history: History, path: [Int], at: Int) {
   require history.is_path(path), 0 <= at < path.size
 
   spec node = path[at]
@@ -334,20 +398,9 @@ pub proof fn work_grows(history: History, path: [Int], at: Int) {
     == if history.is_saved(node) { 0 } else { redo_cost(history, node) }
 }
 
-// Take the nodes that leave a path after some of its steps. Those that a search from there comes to
-// are changed by as much as the work up to there, and the rest aren't changed.
-pub proof fn new_costs_spread(before: History, after: History, path: [Int], done: Int) {
-  require recosts(before, after, path), 0 <= done <= path.size
-
-  spec top = end_of(path, done)
-  claim every node in 0..after.places.size {
-    spreads_to(before, after, node, top, path.get(done))
-  } by {
-    new_costs_spread_to(before, after, path, done, node)
-  }
-}
-
-pub spec fn spreads_to(before: History, after: History, node: Int, top: Int, next: Int?) -> Bool {
+// Take the nodes that leave a path at `top`. Those that a search from there comes to are changed by
+// as much as the work up to there, and the rest aren't changed.
+spec fn spreads_to(before: History, after: History, node: Int, top: Int, next: Int?) -> Bool {
   change = redo_cost(after, node) - redo_cost(before, node)
   leaves_here = node != top and is_under(after, node, top) and not is_under(after, node, next)
   (not is_under(after, node, next) or (node != top and is_under(after, node, top)))
