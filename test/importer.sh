@@ -1,0 +1,46 @@
+#!/bin/sh
+# Adds the package to a new program, and releases and runs that. A release proves what the package
+# requires of its own calls again, for the importer's types, so it can fail where our gate passes.
+set -eu
+
+package=$(pwd)
+program=$(mktemp -d)
+trap 'rm -rf "$program"' EXIT
+cd "$program"
+stet new . tool empty >/dev/null
+stet add "$package" local/checkpoints
+
+cat >src/main.stet <<'END'
+import local/checkpoints { Trie }
+
+data Filter { name: Text, strength: u8 }
+unique type Image { pixels: List<Int> }
+
+fn main() {
+  var trie = Trie<Filter, Image>.new(100)
+  steps: List<Filter> = [Filter { name: "blur", strength: 1 }, Filter { name: "crop", strength: 2 }]
+  trie.record(steps, [4, 30])
+  _ = trie.offer(steps[..1], Image { pixels: [1] }, 60)
+  if trie.offer(steps, Image { pixels: [2] }, 60) is :saved([gone]) {
+    Console.print("dropped {gone.state.pixels} after {gone.beginning.size}")
+  }
+
+  trie.pin(steps)
+  Console.print("{trie.saved_beginnings().size} saved, sparing {trie.checkpoint(steps)?.rework else 0}")
+  Console.print("{trie.lookup(steps).done} done, costing {trie.known_costs(steps)}")
+  trie.unpin(steps)
+  _ = trie.remove(steps)
+  Console.print("{trie.used()} of {trie.budget()} used")
+}
+END
+
+cat >expected <<'END'
+dropped [1] after 1
+1 saved, sparing 34
+2 done, costing [4, 30]
+0 of 100 used
+END
+
+stet release
+out/main >printed
+diff expected printed
