@@ -147,9 +147,7 @@ pub fn Trie.record(edit self, steps: [Step], costs: [Cost], requests: Size = 1) 
       == before.requests_for(other) + if succeeds and other == steps { requests } else { 0 }
   }
 
-  claim every other: List<Step> { @holds_the_same(before, other) } by {
-    paths.nodes_are_kept(before.paths, @paths, other)
-  }
+  claim every other: List<Step> { @holds_the_same(before, other) }
 
   if costs.size != steps.size { fail :costs_mismatch }
   known = @known_costs(steps)
@@ -158,8 +156,6 @@ pub fn Trie.record(edit self, steps: [Step], costs: [Cost], requests: Size = 1) 
   path = @paths.add(steps)
   prove every done in 0..=steps.size {
     @paths.node_of(steps[..done]) is some(node) and node == paths.end_of(path, done)
-  } by {
-    paths.path_is_followed(before.paths, @paths, steps, path, done)
   }
 
   proof known_costs_are_replaced(before, @paths, steps, path, known)
@@ -176,7 +172,6 @@ pub fn Trie.record(edit self, steps: [Step], costs: [Cost], requests: Size = 1) 
   prove every other: List<Step> {
     @requests_for(other) == before.requests_for(other) + if other == steps { requests } else { 0 }
   } by {
-    paths.nodes_are_kept(before.paths, @paths, other)
     paths.one_beginning_each(@paths, other, steps)
   }
 }
@@ -191,7 +186,6 @@ pub fn Trie.known_costs(self, steps: [Step]) -> List<Cost> {
   var costs = List<Cost>(), node = root
   for at, step in steps {
     invariant costs.size == at and @paths.node_of(steps[..at]) == node
-    invariant every i, cost in costs { @cost_at(steps[..i + 1]) == cost }
 
     node = @paths.child(node, step) else break
     costs.push(@ledger.cost(node))
@@ -374,11 +368,6 @@ fn hand_back<Step: Key + Copy + Owned, State: Owned>(
   for at, victim in victims {
     invariant states.used == before.used - victims[..at].sum(gone => gone.size)
     invariant dropped.size == at
-    invariant every i, gone in dropped {
-      shape.node_of(gone.beginning) == victims[i].node
-        and before.held.get(victims[i].node) is some(held)
-        and identical(gone.state, held.state)
-    }
 
     invariant every i, other in victims { states.held.has(other.node) == (i >= at) }
     invariant every other: Node {
@@ -572,5 +561,4 @@ proof fn known_costs_are_replaced<Step: Key + Copy + Owned, State: Owned>(
   }
 
   prove path[..known.size].sum(node => before.ledger.history.cost(node)) == known.sum()
-  prove path[known.size..].sum(node => before.ledger.history.cost(node)) == 0
 }

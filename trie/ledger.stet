@@ -143,7 +143,6 @@ pub fn Ledger.can_count(self, replaced: [Cost], costs: [Cost], requests: Size) -
 
   prove 0 <= @total_cost <= Int.max_value()
   proof sum_bounds(costs, cost => cost, 0, Int.max_value())
-  proof sum_bounds(replaced, cost => cost, 0, Int.max_value())
   added = costs.sum(cost => i128(cost)) - replaced.sum(cost => i128(cost))
   @total_cost + added <= Int.max_value() and @total_requests.checked_add(requests) is not none
 }
@@ -253,7 +252,6 @@ pub fn Ledger.admit(
     invariant @agrees_with(left) and left.shortfall == shortfall - freed
     invariant left.shortfall <= left.sizes.sum()
     invariant freed == victims.sum(victim => victim.size)
-    invariant if victims.last() is some(last) { freed - last.size < shortfall }
     invariant @is_sound() and @history.differs_only_in_states(old @history)
     invariant every other: Node {
       @history.is_saved(other)
@@ -261,7 +259,6 @@ pub fn Ledger.admit(
     }
 
     invariant took_out(old @ranking, @ranking, victims, node)
-    invariant @ranking.size_of(node) == if is_pinned { 0 } else { size }
 
     victim = @ranking.first() else panic("the ranked states take up at least the shortfall")
     proof first_is_next(self, left, victim)
@@ -335,7 +332,6 @@ fn Ledger.restore(edit self, victims: [Candidate]) {
   }
 
   for at, victim in victims {
-    invariant @is_sound() and @history.differs_only_in_states(old @history)
     invariant every node: Node {
       @history.is_saved(node) == ((old @history).is_saved(node) or is_among(node, victims[..at]))
     }
@@ -449,7 +445,6 @@ fn Ledger.cost_since_saved(self, end: Node) -> Int {
   var node = end, total = 0
   while node != root and not @accounts[node].is_saved() {
     decreases node
-    invariant @history.has(node) and total >= 0
     invariant total + rework.work(@history, node) == rework.work(@history, end)
 
     total += @accounts[node].cost

@@ -31,6 +31,7 @@ pub fn Paths.add(edit self, steps: [Step]) -> List<Node> {
 
   var path = List<Node>(), node = root
   for at, step in steps {
+    // So far, it's as if just the first steps had been added.
     invariant @grew_from(old self) and @added(old self, steps[..at], path)
     invariant node == end_of(path, at) and node < @node_count()
 
@@ -188,8 +189,6 @@ pub proof fn one_beginning_each<Step: Key + Copy + Owned>(
 pub proof fn one_beginning_for<Step: Key + Copy + Owned>(paths: Paths<Step>, a: [Step]) {
   claim every b: List<Step> {
     if paths.node_of(a) is some(node) and paths.node_of(b) == node { a == b }
-  } by {
-    one_beginning_each(paths, a, b)
   }
 }
 

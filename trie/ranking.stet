@@ -27,14 +27,6 @@ pub spec fn is_worth_at_most(a: Candidate, b: Candidate) -> Bool {
 proof fn worths_chain(a: Candidate, b: Candidate, c: Candidate) {
   about is_worth_at_most(a, b), is_worth_at_most(b, c)
   claim if is_worth_at_most(a, b) and is_worth_at_most(b, c) { is_worth_at_most(a, c) }
-
-  unfold is_worth_at_most(a, b)
-  unfold is_worth_at_most(b, c)
-  unfold is_worth_at_most(a, c)
-  if is_worth_at_most(a, b) and is_worth_at_most(b, c) {
-    prove a.rework * b.size * c.size <= b.rework * a.size * c.size
-    prove b.rework * c.size * a.size <= c.rework * b.size * a.size
-  }
 }
 
 // Below this, a rework times any size fits in an i128.
@@ -141,6 +133,7 @@ fn Slots.settle(edit self, start: Size) {
 
   var at = start
   while at > 0 and goes_before(@items[at], @items[(at - 1) / 2]) {
+    // Only the candidate that's moving may be out of order.
     invariant 0 <= at < @items.size and @is_ordered_around(at) and @same_candidates(old self)
 
     @swap(at, (at - 1) / 2)

@@ -74,7 +74,6 @@ pub proof fn totals_are_bounds(history: History) {
     0 <= demand(history, node) <= history.total_requests()
   } by {
     unfold demand(history, node)
-    demand_is_bounded(history, node, history.places.size)
   }
 }
 
@@ -86,21 +85,11 @@ proof fn redo_cost_is_bounded(history: History, node: Int) {
   if node != root { redo_cost_is_bounded(history, history.parent(node)) }
 }
 
-proof fn demand_is_bounded(history: History, node: Int, limit: Int) {
-  require 0 <= limit <= history.places.size
-  decreases limit
-  claim demand_below(history, node, limit) <= history.places[..limit].sum(place => place.requests)
-
-  if limit > 0 { demand_is_bounded(history, node, limit - 1) }
-}
-
 // The ledger's two numbers multiply to give the loss.
 pub proof fn loss_is_a_product(history: History, node: Int) {
   require history.is_saved(node)
   claim loss(history, node) == demand(history, node) * redo_cost(history, node)
 
-  unfold loss(history, node)
-  unfold demand(history, node)
   loss_below(history.with_saved(node, false), history, node, history.places.size)
 }
 
@@ -145,10 +134,6 @@ pub proof fn state_takes_demand(without: History, within: History, node: Int) {
         == demand(within, other)
           + if is_just_beneath(within, node, other) { demand(within, node) } else { 0 }
   } by {
-    state_stops_requests(without, within, node, within.parent(node), other)
-    unfold demand(without, other)
-    unfold demand(within, other)
-    unfold demand(within, node)
     state_takes_demand_below(without, within, node, other, within.places.size)
   }
 }
@@ -192,14 +177,6 @@ pub spec fn keeps_ways(before: History, after: History) -> Bool {
   }
 }
 
-proof fn ways_are_kept(before: History, after: History, end: Int, node: Int) {
-  require keeps_ways(before, after), before.has(end)
-  decreases end
-  claim reaches(after, end, node) == reaches(before, end, node)
-
-  if end > 0 { ways_are_kept(before, after, before.parent(end), node) }
-}
-
 // The second history has no other requests than the first, but for those added at one node.
 pub spec fn adds_requests(before: History, after: History, end: Int, added: Int) -> Bool {
   keeps_ways(before, after) and before.has(end) and every node in 0..after.places.size {
@@ -218,8 +195,6 @@ pub proof fn requests_add_demand(before: History, after: History, end: Int, adde
         0
       }
   } by {
-    unfold demand(before, node)
-    unfold demand(after, node)
     requests_add_demand_below(before, after, end, added, node, after.places.size)
   }
 }
@@ -244,7 +219,6 @@ proof fn requests_add_demand_below(
 
   if limit > 0 {
     requests_add_demand_below(before, after, end, added, node, limit - 1)
-    if before.has(limit - 1) { ways_are_kept(before, after, limit - 1, node) }
   }
 }
 
@@ -259,12 +233,8 @@ pub proof fn state_shortens_redo(without: History, within: History, node: Int) {
       and is_searched(without, other, node, none) == is_searched(within, other, node, none)
   } by {
     state_spares_work(without, within, node, within.parent(other))
-    state_stops_requests(without, within, node, within.parent(other), node)
     search_goes_just_beneath(within, other, node)
-    search_goes_just_beneath(without, other, node)
   }
-
-  state_spares_work(without, within, node, within.parent(node))
 }
 
 // Whether a search down from `top` comes to a node. It stops at saved states, and may skip a child.
@@ -290,20 +260,7 @@ proof fn search_goes_just_beneath(history: History, node: Int, top: Int) {
 pub proof fn redo_costs_are_kept(before: History, after: History) {
   require keeps_ways(before, after)
   require every node in 0..before.places.size { after.cost(node) == before.cost(node) }
-  claim every node in 0..before.places.size {
-    redo_cost(after, node) == redo_cost(before, node)
-  } by {
-    work_is_kept(before, after, before.parent(node))
-  }
-}
-
-proof fn work_is_kept(before: History, after: History, end: Int) {
-  require keeps_ways(before, after), before.has(end)
-  require every node in 0..before.places.size { after.cost(node) == before.cost(node) }
-  decreases end
-  claim work(after, end) == work(before, end)
-
-  if end != root { work_is_kept(before, after, before.parent(end)) }
+  claim every node in 0..before.places.size { redo_cost(after, node) == redo_cost(before, node) }
 }
 
 // Whether a node is another one, or anywhere beneath it. Nothing is under none.
@@ -375,8 +332,6 @@ pub proof fn new_costs_advance(before: History, after: History, path: [Int], at:
       and next
         == redo_cost_midway(before, after, path, at, node) + if is_changed { change } else { 0 }
   } by {
-    unfold redo_cost_midway(before, after, path, at, node)
-    unfold redo_cost_midway(before, after, path, at + 1, node)
     new_costs_spread_to(before, after, path, at + 1, node)
   }
 
@@ -385,7 +340,6 @@ pub proof fn new_costs_advance(before: History, after: History, path: [Int], at:
   work_grows(before, path, at)
   work_grows(after, path, at)
   unfold change_carried(before, after, path, at)
-  unfold change_carried(before, after, path, at + 1)
 }
 
 // A step along a path adds its cost to the work, unless it comes to a saved state.

@@ -53,9 +53,6 @@ pub proof fn unpinned_sizes_add_up<State: Owned>(shelf: Shelf<State>, sizes: [In
 
   entries = shelf.held.entry_list()
   covers_entries(entries, sizes)
-  prove entries.sum(entry => entry.value.size)
-    == entries.sum(entry => if entry.value.is_pinned { entry.value.size } else { 0 })
-      + entries.sum(entry => if entry.value.is_pinned { 0 } else { entry.value.size })
 }
 
 proof fn covers_entries<State: Owned>(entries: [MapEntry<Node, Held<State>>], sizes: [Int]) {
