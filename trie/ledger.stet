@@ -2,6 +2,8 @@
 // that resume from it, times the cost of the steps since the saved state above it. Both numbers are
 // kept up to date, and a change only goes as far as the nearest saved states above and beneath.
 
+part soundness
+
 import ./contest { Contest }
 import ./history { History }
 import ./paths { Node, end_of, root }
@@ -69,48 +71,14 @@ pub type Ledger {
     }
   }
 
-// Holds between the calls of other modules.
+// All that the ledger keeps agrees with its history. Only its private methods break this, partway
+// through a change.
 pub spec fn Ledger.is_sound(self) -> Bool {
   @costs_are_current()
     and @totals_are_current()
     and @demands_are_current()
     and @branches_are_current()
     and @redo_costs_are_current()
-}
-
-spec fn Ledger.branches_are_current(self) -> Bool { @branches_lead_to(root) }
-
-// The branches are the ways to the saved states, and to one more node.
-spec fn Ledger.branches_lead_to(self, extra: Int) -> Bool {
-  every node in 1..@accounts.size {
-    @is_branch(node) == (@accounts[node].leads_to_saved() or node == extra)
-  }
-}
-
-spec fn Ledger.is_branch(self, node: Int) -> Bool {
-  require 0 <= node < @accounts.size
-
-  account = @accounts[node]
-  siblings = @accounts[account.parent].branches
-  account.branch_at < siblings.size and siblings[account.branch_at] == node
-}
-
-spec fn Ledger.redo_costs_are_current(self) -> Bool {
-  every node, account in @accounts {
-    if account.redo_cost is some(redo_cost) { redo_cost == rework.redo_cost(@history, node) }
-  }
-}
-
-spec fn Ledger.demands_are_current(self) -> Bool {
-  every node, account in @accounts { account.demand == rework.demand(@history, node) }
-}
-
-spec fn Ledger.costs_are_current(self) -> Bool {
-  every node, account in @accounts { account.cost == @history.cost(node) }
-}
-
-spec fn Ledger.totals_are_current(self) -> Bool {
-  @total_cost == @history.total_cost() and @total_requests == @history.total_requests()
 }
 
 pub fn Ledger.new() -> Ledger {
@@ -290,29 +258,6 @@ pub spec fn Ledger.droppable_sizes(self) -> List<Int> {
   range_list(0, @accounts.size).map(node => @ranking.size_of(Node(node)))
 }
 
-spec fn Ledger.agrees_with(self, left: Contest) -> Bool {
-  left.history == @history
-    and every node in 0..@accounts.size { left.sizes[node] == @ranking.size_of(Node(node)) }
-}
-
-// The first state in the ranking is the one that the spec's rule picks.
-proof fn first_is_next(ledger: Ledger, left: Contest, first: Candidate) {
-  require ledger.is_sound(), ledger.agrees_with(left), left.shortfall > 0
-  require ledger.ranking.get(first.node) == first
-  require every node: Node {
-    if ledger.ranking.get(node) is some(other) { is_worth_at_most(first, other) }
-  }
-
-  claim left.is_next(first.node)
-
-  unfold left.is_next(first.node)
-  prove every node: Node {
-    if ledger.ranking.get(node) is some(other) { other.rework == rework.loss(left.history, node) }
-  } by {
-    rework.loss_is_a_product(left.history, node)
-  }
-}
-
 pub spec fn nodes_of(victims: [Candidate]) -> List<Int> { victims.map(victim => Int(victim.node)) }
 
 fn Ledger.restore(edit self, victims: [Candidate]) {
@@ -472,14 +417,6 @@ fn Ledger.add_demand(edit self, start: Node, change: Int) {
   }
 }
 
-// The demands are up to date, but for a change that has yet to go up from a node.
-spec fn Ledger.lacks_demand(self, start: Node, change: Int) -> Bool {
-  every node, account in @accounts {
-    rework.demand(@history, node)
-      == account.demand + if rework.reaches(@history, start, node) { change } else { 0 }
-  }
-}
-
 fn Ledger.add_redo_cost(edit self, node: Node, change: Int) {
   proved require @history.is_saved(node) and @accounts[node].can_take(change)
   claim @ranking.same_members(old @ranking)
@@ -541,40 +478,6 @@ fn Ledger.add_redo_cost_beneath(edit self, top: Node, change: Int, skipped: Node
     if @history.is_saved(node) and rework.is_searched(@history, node, top, skipped) { done[node] }
   } by {
     search_is_complete(before, node, top, skipped, done)
-  }
-}
-
-spec fn Account.can_take(self, change: Int) -> Bool {
-  if @redo_cost is some(redo_cost) { 0 <= redo_cost + change <= Int.max_value() }
-}
-
-spec fn Account.has_redo_cost_of(self, before: Account, change: Int) -> Bool {
-  if @redo_cost is some(now) { before.redo_cost is some(was) and now == was + change }
-}
-
-// Whether a node is a branch of one that the search from `top` has gone through.
-spec fn Ledger.is_due(self, node: Int, top: Int, skipped: Int?, done: [Bool]) -> Bool {
-  if not (root < node < @accounts.size and done.size == @accounts.size) { return false }
-  parent = @accounts[node].parent
-  @is_branch(node)
-    and if parent == top { node != skipped } else { done[parent] and not @history.is_saved(parent) }
-}
-
-// Once nothing is pending, the branches have led the search to every saved state in its reach.
-proof fn search_is_complete(ledger: Ledger, node: Int, top: Int, skipped: Int?, done: [Bool]) {
-  require ledger.branches_are_current(), done.size == ledger.accounts.size, 0 <= node < done.size
-  require every other in 0..done.size {
-    done[other] or not ledger.is_due(other, top, skipped, done)
-  }
-
-  decreases node
-  claim if ledger.accounts[node].leads_to_saved()
-      and rework.is_searched(ledger.history, node, top, skipped) {
-    done[node]
-  }
-
-  if node != root {
-    search_is_complete(ledger, ledger.accounts[node].parent, top, skipped, done)
   }
 }
 
