@@ -261,6 +261,10 @@ pub fn Trie.offer(
     identical(@shelf, before.shelf)
   }
 
+  claim if succeeds {
+    (result is :already_held(_)) == (before.held_at(beginning) is not none)
+  }
+
   // While there's room, a state is taken and none is dropped.
   claim if succeeds and before.held_at(beginning) is none and before.used() + size <= @budget() {
     result is :saved([]) and @used() == before.used() + size
