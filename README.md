@@ -54,25 +54,50 @@ again. An offered state is weighed with the others. If its own turn comes, it's 
 is dropped. The rule is greedy, so it may miss the best possible set of states.
 
 ## What's proved
+**Lookups and the budget**
 - A lookup's state is the one that was saved for an exact beginning of the sequence, the remaining
   steps are all the rest, and no deeper state is held.
 - The sizes of the saved states never add up to more than the budget.
 - A pinned state stays as it is until it's unpinned.
-- A state that fits, for a recorded beginning that has none, is saved and nothing is dropped.
-- An offer that's not worth it, or has no room, leaves every state as it was. So does recording.
-- Two worths are compared without rounding.
 
-These are about calls that return, and are proved for the step and state types of the demo and the
-benchmark.
+**Worth**
+- The rework that `checkpoint` reports is always what the state's loss would add now, to the work of
+  all the requests counted. trie/rework.stet defines that, as `loss`.
+- Each state that an offer drops is of least worth at its turn, among the unpinned states that have
+  a size. Worths are compared without rounding. trie/contest.stet states the rule.
+- A state only goes while space is still short, so the last one to go couldn't have stayed.
+
+**Offers**
+- A state that fits, for a recorded beginning that has none, is saved and nothing is dropped.
+- Such an offer has no room just if it's larger than what the pinned states leave. Otherwise a
+  pinned one is saved, and a plain one is only declined if its own turn to go comes first.
+- An offer that's not worth it, or has no room, hands its state back and leaves every other as it was.
+- The `dropped` list has just the states that went, each once and with its own beginning.
+
+**Recording and reading**
+- `record` fails just if the costs don't match the steps or a total would be too large, and then it
+  changes nothing. Otherwise it sets the costs of those steps and counts the requests for that
+  sequence, and changes no other cost or count, and no saved state. No other call changes a cost or
+  a count.
+- `checkpoint`, `known_costs` and `saved_beginnings` return exactly what's held and recorded.
+
+**Every call ends, and none panics,** whatever its costs, counts and sizes, unless memory runs out.
+
+### Where the proofs stop
+- They're for the step and state types of the demo and the benchmark.
+- `stet add` doesn't use the claims, so it still counts the package's `panic` calls, guards and
+  loops. The guards are still checked at run time, and a program that says `must not panic` or
+  `must terminate` can't use the package.
+- The trie takes your word for each state, size and cost.
 
 ## What's only tested
-- That each worth is up to date, and that the state of least worth is the one to go.
-- That no more are dropped once there's room, and that each dropped state is handed back.
-- Which offers are declined when space is short.
-- That every call ends and none panics. The indexes and sums that aren't proved are checked at run
-  time.
+- Which state goes when worths tie, and so whether an offer that ties is declined.
+- Which `Problem` a failing call gives, apart from `:costs_mismatch`.
+- That a program with other types can add the package and be released (test/importer.sh).
 
-tests/model.tests checks these against a slow model, which reruns every request without each state.
+tests/model.tests also compares every call with a slow model, which reruns every request without
+each state. That checks the proofs' definition of worth too. Its runs include ties, long sequences,
+siblings that come and go, and costs, requests and sizes at their limits.
 
 ## Speed
 A call takes time for each step that it's given. Saving, declining or dropping a state, or changing
