@@ -79,15 +79,15 @@ is dropped. The rule is greedy, so it may miss the best possible set of states.
   changes nothing. Otherwise it sets the costs of those steps and counts the requests for that
   sequence, and changes no other cost or count, and no saved state. No other call changes a cost or
   a count.
-- `checkpoint`, `known_costs` and `saved_beginnings` return exactly what's held and recorded.
+- `checkpoint`, `known_costs`, `saved_beginnings` and `used` return exactly what's held and recorded.
 
 **Every call ends, and none panics,** whatever its costs, counts and sizes, unless memory runs out.
 
 ### Where the proofs stop
 - They're for the step and state types of the demo and the benchmark.
 - `stet add` doesn't use the claims, so it still counts the package's `panic` calls, guards and
-  loops. The guards are still checked at run time, and a program that says `must not panic` or
-  `must terminate` can't use the package.
+  loops. The guards are still checked at run time, and a program that says `must not panic` can't
+  use the package. One that says `must terminate` can.
 - The trie takes your word for each state, size and cost.
 
 ## What's only tested

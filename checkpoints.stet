@@ -113,7 +113,7 @@ pub fn Trie.used(self) -> Size {
   claim never panics
   claim terminates
 
-  claim result <= @budget()
+  claim result == @shelf.held.map((_, held) => held.size).sum() and result <= @budget()
 
   @shelf.used
 }
