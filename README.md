@@ -86,8 +86,8 @@ is dropped. The rule is greedy, so it may miss the best possible set of states.
 ### Where the proofs stop
 - They're for the step and state types of the demo and the benchmark.
 - `stet add` doesn't use the claims, so it still counts the package's `panic` calls, guards and
-  loops. The guards are still checked at run time, and a program that says `must not panic` can't
-  use the package. One that says `must terminate` can.
+  loops. The guards are still checked at run time, and a program that says `must not panic` or
+  `must terminate` can't use the package.
 - The trie takes your word for each state, size and cost.
 
 ## What's only tested
