@@ -225,6 +225,29 @@ test "a state doesn't have to be copyable" {
   expect trie.lookup("ab").state?.id == 2
 }
 
+port Files {
+  delete(id: Int)
+}
+
+type FakeFiles {}
+
+FakeFiles is Files {
+  fn delete(self, _id: Int) {}
+}
+
+unique type TempFile { id: Int } cleanup Files.delete(id)
+
+test "a state that's offered before its sequence is recorded survives" with Files = FakeFiles {} {
+  var trie = Trie<u8, TempFile>.new(1)
+  outcome = trie.offer("a", TempFile { id: 7 }, 1) catch _ {
+    expect Files.delete never called
+    return
+  }
+
+  expect Files.delete never called
+  expect outcome is not :saved(_)
+}
+
 test "a pinned state stays until it's unpinned, however little it's worth" {
   var trie = unrelated(2, [1, 50, 60, 70])
   for beginning in ["a", "b"] { _ = dropped_for(edit trie, beginning, 1) }
