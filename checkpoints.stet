@@ -247,6 +247,12 @@ pub fn Trie.offer(
 
   spec before = old self
 
+  // The offered state is never lost. A failure would lose it, since a Problem holds nothing.
+  claim succeeds and match result {
+    :saved(_) => @holds(beginning, old state, size, pinned)
+    :already_held(back) | :not_worth_it(back) | :no_room(back) => identical(back, old state)
+  }
+
   claim fails == (@paths.node_of(beginning) is none)
   claim if succeeds {
     match result {
