@@ -37,7 +37,7 @@ units that you choose.
 |-|-|
 | `record(steps, costs, requests = 1)` | Adds a sequence and counts requests for it. A step keeps its latest cost, and `requests: 0` only corrects costs. |
 | `lookup(steps)` | Returns the deepest `state` on the way, how many steps are `done`, and those `remaining`. It counts no request. |
-| `offer(beginning, state, size, pinned = false)` | Offers the state for a beginning of a recorded sequence. The result is `:saved(dropped)`, `:already_held(state)`, `:not_worth_it(state)` or `:no_room(state)`. |
+| `offer(beginning, state, size, pinned = false)` | Offers the state for a beginning of a recorded sequence. The result is `:saved(dropped)`, `:already_held(state)`, `:not_worth_it(state)`, `:no_room(state)` or, if you haven't recorded those steps, `:not_recorded(state)`. |
 | `pin(beginning)`, `unpin(beginning)` | Keeps a saved state from being dropped, or lets it be. A pinned state still counts against the budget. |
 | `remove(beginning)` | Takes out an unpinned state, as you would to replace it. |
 | `checkpoint(beginning)` | Returns a saved state's size, the rework that it spares, and whether it's pinned. |
@@ -68,10 +68,12 @@ is dropped. The rule is greedy, so it may miss the best possible set of states.
 - A state only goes while space is still short, so the last one to go couldn't have stayed.
 
 **Offers**
+- An offered state is always either saved or handed back. It comes back as not recorded just if no
+  recorded sequence has that beginning.
 - A state that fits, for a recorded beginning that has none, is saved and nothing is dropped.
 - Such an offer has no room just if it's larger than what the pinned states leave. Otherwise a
   pinned one is saved, and a plain one is only declined if its own turn to go comes first.
-- An offer that's not worth it, or has no room, hands its state back and leaves every other as it was.
+- An offer that's not worth it, has no room or isn't recorded leaves every saved state as it was.
 - The `dropped` list has just the states that went, each once and with its own beginning.
 
 **Recording and reading**

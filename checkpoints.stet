@@ -19,14 +19,13 @@ import ./trie/shelf { Held, Shelf }
 pub type Cost = ledger.Cost
 
 // Why a call was refused. A call that fails changes nothing.
-pub type Problem = costs_mismatch | totals_too_large | not_recorded | not_saved | pinned
+pub type Problem = costs_mismatch | totals_too_large | not_saved | pinned
 
 Problem is Shown {
   fn text(self) -> Text {
     match self {
       :costs_mismatch => "a sequence needs exactly one cost for each step"
       :totals_too_large => "the recorded costs or requests would add up to more than an Int holds"
-      :not_recorded => "no recorded sequence begins with those steps"
       :not_saved => "no state is saved for those steps"
       :pinned => "a pinned state can't be removed"
     }
@@ -41,12 +40,14 @@ pub data Resume<Step, State> { state: read State?, done: Size, remaining: List<S
 // A state that was dropped to make room. It's handed back, in case there's a file to delete.
 pub data Dropped<Step, State> { beginning: List<Step>, state: State }
 
-// What became of an offered state. One that wasn't saved is handed back.
+// What became of an offered state. One that wasn't saved is handed back. That's why no refusal is a
+// failure, which can't hold every kind of State.
 pub type Outcome<Step, State> =
   | saved(List<Dropped<Step, State>>)  // It's held, and these were dropped for it, in this order.
   | already_held(State)  // Its beginning has a state, which stays.
   | not_worth_it(State)  // Its own turn to be dropped came before there was room.
   | no_room(State)  // It's larger than what the pinned states leave of the budget.
+  | not_recorded(State)  // No recorded sequence begins with those steps. Call `record` first.
 
 // Describes a saved state. Its worth is `rework / size`.
 pub data Checkpoint {
@@ -241,7 +242,7 @@ pub fn Trie.offer(
   take state: State,
   size: Size,
   pinned: Bool = false,
-) -> Outcome<Step, State> fails Problem {
+) -> Outcome<Step, State> {
   claim never panics
   claim terminates
 
@@ -250,51 +251,44 @@ pub fn Trie.offer(
   // The offered state is never lost. A failure would lose it, since a Problem holds nothing.
   claim succeeds and match result {
     :saved(_) => @holds(beginning, old state, size, pinned)
-    :already_held(back) | :not_worth_it(back) | :no_room(back) => identical(back, old state)
+    :already_held(back) | :not_worth_it(back) | :no_room(back) | :not_recorded(back) =>
+      identical(back, old state)
   }
 
-  claim fails == (@paths.node_of(beginning) is none)
-  claim if succeeds {
-    match result {
-      :saved(_) => before.held_at(beginning) is none and @holds(beginning, old state, size, pinned)
-      :already_held(back) => identical(back, old state)
-        and before.held_at(beginning) is some(held)
-        and @holds(beginning, held.state, held.size, held.is_pinned or pinned)
-      :not_worth_it(back) | :no_room(back) =>
-        identical(back, old state) and identical(@shelf, before.shelf)
-    }
-  } else {
-    identical(@shelf, before.shelf)
+  claim (result is :not_recorded(_)) == (before.paths.node_of(beginning) is none)
+  claim match before.held_at(beginning) {
+    some(held) => result is :already_held(_)
+      and @holds(beginning, held.state, held.size, held.is_pinned or pinned)
+    none =>
+      result is not :already_held(_) and (result is :saved(_) or identical(@shelf, before.shelf))
   }
 
-  claim if succeeds {
-    (result is :already_held(_)) == (before.held_at(beginning) is not none)
-  }
+  spec is_vacant = before.paths.node_of(beginning) is not none and before.held_at(beginning) is none
 
   // While there's room, a state is taken and none is dropped.
-  claim if succeeds and before.held_at(beginning) is none and before.used() + size <= @budget() {
+  claim if is_vacant and before.used() + size <= @budget() {
     result is :saved([]) and @used() == before.used() + size
   }
 
   // An offer has no room just if the pinned states leave too little. If they leave enough, a pinned
   // offer is saved.
-  claim if succeeds and before.held_at(beginning) is none {
+  claim if is_vacant {
     (result is :no_room(_)) == (before.shelf.pinned_size + size > @budget())
       and not (pinned and result is :not_worth_it(_))
   }
 
   // Each state that goes is of least worth at its turn, and space is still short then. An offer is
   // only declined if its own turn comes.
-  claim if succeeds and before.paths.node_of(beginning) is some(node) {
+  claim if before.paths.node_of(beginning) is some(node) {
     match result {
       :saved(dropped) => before.contest(node, size, pinned).is_settled_by(before.nodes_of(dropped))
       :not_worth_it(_) => before.contest(node, size, pinned).is_lost_by(node)
-      :already_held(_) | :no_room(_) => true
+      :already_held(_) | :no_room(_) | :not_recorded(_) => true
     }
   }
 
   // The last state to go couldn't have stayed.
-  claim if succeeds and result is :saved(dropped) and dropped.last() is some(last) {
+  claim if result is :saved(dropped) and dropped.last() is some(last) {
     before.held_at(last.beginning) is some(held) and @used() + held.size > @budget()
   }
 
@@ -308,7 +302,7 @@ pub fn Trie.offer(
   }
 
   // Each state in the list was held for that beginning, wasn't pinned, and has gone.
-  claim if succeeds and result is :saved(dropped) {
+  claim if result is :saved(dropped) {
     every gone in dropped {
       before.held_at(gone.beginning) is some(held)
         and identical(gone.state, held.state)
@@ -318,17 +312,17 @@ pub fn Trie.offer(
   }
 
   // Each state that has gone is in the list, just once.
-  claim if succeeds and result is :saved(dropped) { dropped.all_distinct(gone => gone.beginning) }
+  claim if result is :saved(dropped) { dropped.all_distinct(gone => gone.beginning) }
 
   claim every other: List<Step> {
-    if succeeds and before.held_at(other) is not none and @held_at(other) is none {
+    if before.held_at(other) is not none and @held_at(other) is none {
       result is :saved(dropped) and any gone in dropped { gone.beginning == other }
     }
   } by {
     paths.one_beginning_for(@paths, other)
   }
 
-  node = @paths.find(beginning) else fail :not_recorded
+  node = @paths.find(beginning) else return :not_recorded(state)
   if @shelf.held.has(node) {
     if pinned { @set_pinned(node, true) }
     return :already_held(state)

@@ -67,7 +67,7 @@ test "a state for the empty beginning is on every sequence's way" {
 test "a state can only be offered for a recorded beginning" {
   var trie = Letters.new(10)
   trie.record("ab", [1, 1])
-  expect trie.offer(each("b", "abc"), "state", 1) fails :not_recorded
+  expect trie.offer(each("b", "abc"), "state", 1) == :not_recorded("state")
 }
 
 test "a state stays as it is until it's removed" {
@@ -239,13 +239,11 @@ unique type TempFile { id: Int } cleanup Files.delete(id)
 
 test "a state that's offered before its sequence is recorded survives" with Files = FakeFiles {} {
   var trie = Trie<u8, TempFile>.new(1)
-  outcome = trie.offer("a", TempFile { id: 7 }, 1) catch _ {
-    expect Files.delete never called
-    return
-  }
-
+  :not_recorded(file) = trie.offer("a", TempFile { id: 7 }, 1) else panic("it isn't handed back")
+  trie.record("a", [1])
+  expect trie.offer("a", file, 1) is :saved([])
   expect Files.delete never called
-  expect outcome is not :saved(_)
+  expect trie.lookup("a").state?.id == 7
 }
 
 test "a pinned state stays until it's unpinned, however little it's worth" {

@@ -110,7 +110,7 @@ fn Pair.offer(edit self, offered: Saved) {
   if beginning.is_empty() or @model.costs.has(beginning) {
     expect @trie.offer(beginning, state, size, is_pinned) == @model.offer(offered)
   } else {
-    expect @trie.offer(beginning, state, size, is_pinned) fails :not_recorded
+    expect @trie.offer(beginning, state, size, is_pinned) == :not_recorded(state)
   }
 }
 
