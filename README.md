@@ -82,6 +82,8 @@ is dropped. The rule is greedy, so it may miss the best possible set of states.
   sequence, and changes no other cost or count, and no saved state. No other call changes a cost or
   a count.
 - `checkpoint`, `known_costs`, `saved_beginnings` and `used` return exactly what's held and recorded.
+- `pin` and `unpin` fail just if no state is saved there, and `remove` just if it's pinned. Each
+  failure is the `Problem` that names its cause.
 
 **Every call ends, and none panics,** whatever its costs, counts and sizes, unless memory runs out.
 
@@ -94,7 +96,6 @@ is dropped. The rule is greedy, so it may miss the best possible set of states.
 
 ## What's only tested
 - Which state goes when worths tie, and so whether an offer that ties is declined.
-- Which `Problem` a failing call gives, apart from `:costs_mismatch`.
 - That a program with other types can add the package and be released (test/importer.sh).
 
 tests/model.tests also compares every call with a slow model, which reruns every request without

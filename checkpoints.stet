@@ -131,6 +131,7 @@ pub fn Trie.record(edit self, steps: [Step], costs: [Cost], requests: Size = 1) 
   claim (fails :costs_mismatch) == (costs.size != steps.size)
   claim succeeds
     == (costs.size == steps.size and before.ledger.history.has_room_for(added_cost, requests))
+  claim if fails and costs.size == steps.size { fails :totals_too_large }
   claim if fails { identical(self, before) }
 
   // Each step takes its cost, and no other step is recorded or changed.
@@ -396,7 +397,7 @@ pub fn Trie.pin(edit self, beginning: [Step]) fails Problem {
 
   claim match (old self).held_at(beginning) {
     some(held) => succeeds and @holds(beginning, held.state, held.size, true)
-    none => fails and @held_at(beginning) is none
+    none => (fails :not_saved) and @held_at(beginning) is none
   }
 
   claim every other: List<Step> { other == beginning or @holds_the_same(old self, other) } by {
@@ -413,7 +414,7 @@ pub fn Trie.unpin(edit self, beginning: [Step]) fails Problem {
 
   claim match (old self).held_at(beginning) {
     some(held) => succeeds and @holds(beginning, held.state, held.size, false)
-    none => fails and @held_at(beginning) is none
+    none => (fails :not_saved) and @held_at(beginning) is none
   }
 
   claim every other: List<Step> { other == beginning or @holds_the_same(old self, other) } by {
@@ -430,7 +431,7 @@ pub fn Trie.remove(edit self, beginning: [Step]) -> State? fails Problem {
   claim terminates
 
   claim match (old self).held_at(beginning) {
-    some(held) if held.is_pinned => fails and @holds_the_same(old self, beginning)
+    some(held) if held.is_pinned => (fails :pinned) and @holds_the_same(old self, beginning)
     some(held) => succeeds and result is some(state) and identical(state, held.state)
     none => succeeds and result is none
   }
