@@ -7,8 +7,10 @@ test "worths that differ in their last digits are told apart" {
 }
 
 test "in a tie the newer state goes first" {
-  older = Candidate { node: 1, rework: 2, size: 6, arrival: 0 }
-  newer = Candidate { node: 2, rework: 1, size: 3, arrival: 1 }
+  // Neither rework is large, or one is, or both are.
+  rework = each(i128(1), small_rework - 1, i128(1) << 124)
+  older = Candidate { node: 1, rework: 2 * rework, size: 6, arrival: 0 }
+  newer = Candidate { node: 2, rework, size: 3, arrival: 1 }
   expect goes_before(newer, older) and not goes_before(older, newer)
 }
 
