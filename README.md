@@ -9,29 +9,37 @@ Add the package with `stet add PATH/TO/THIS/FOLDER local/checkpoints`.
 ```stet
 import local/checkpoints { Trie }
 
+// Offers a file, and deletes any that the trie doesn't keep.
+fn keep(edit trie: Trie<Text, Text>, beginning: [Text], file: Str, size: Size) {
+  match trie.offer(beginning, file, size) {
+    :saved(dropped) => for gone in dropped { Console.print("delete {gone.state}") }
+    :already_held(back) | :not_worth_it(back) | :no_room(back) => Console.print("delete {back}")
+    :not_recorded(_) => panic("a sequence is recorded before its states are offered")
+  }
+}
+
 fn main() {
   // Steps and states are both Text here, and the budget is 100.
   var trie = Trie<Text, Text>.new(100)
   trie.record(["decode", "denoise", "crop"], [4, 30, 1])
-  _ = trie.offer(["decode"], "decoded.raw", 60)
+  keep(edit trie, ["decode"], "decoded.raw", 60)
 
   // There's no room for both, and the deeper state spares more.
-  if trie.offer(["decode", "denoise"], "denoised.raw", 60) is :saved(dropped) {
-    for gone in dropped { Console.print("delete {gone.state}") }  // delete decoded.raw
-  }
+  keep(edit trie, ["decode", "denoise"], "denoised.raw", 60)  // delete decoded.raw
 
   steps: List<Text> = ["decode", "denoise", "sharpen"]
   resume = trie.lookup(steps)
   Console.print("from {resume.state else "the start"}")  // from denoised.raw
-  Console.print("run {resume.remaining.join(", ")}")  // run sharpen
+  Console.print("run {resume.remaining.join(", ")}")     // run sharpen
 }
 ```
 
 demo/main.stet is a whole pipeline to start from. A step can be any value that could be a Map's
-key. It has to hold every setting and input that affects its result, so make the source image part
-of the first step. A state can be the data, or a handle such as a file's name. The trie never copies
-one, and hands back each that it declines or drops. Costs and sizes are whole numbers from 0 up, in
-units that you choose.
+key, so give a float as its `bits()`. A step has to hold every setting and input that affects its
+result, so make the source image part of the first step. A state can be the data, or a handle such
+as a file's name. The trie never copies one, and hands back each that it declines or drops. Give
+each file that you offer a new name, or the one that `:already_held` hands back could be the one
+that's held. Costs and sizes are whole numbers from 0 up, in units that you choose.
 
 | Call | What it does |
 |-|-|
