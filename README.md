@@ -111,9 +111,15 @@ each state. That checks the proofs' definition of worth too. Its runs include ti
 siblings that come and go, and costs, requests and sizes at their limits.
 
 ## Speed
-A call takes time for each step that it's given. Saving, declining or dropping a state, or changing
-a step's cost, also takes time for each of the nearest saved states beneath it. In bench/main.stet,
-a million runs of 12 steps, with their lookups and offers, take 30 to 45 microseconds each and
-440 MB in all. An offer just above 100,000 saved states takes 6 to 9 ms.
+A call takes time for each step that it's given. Saving or dropping a state also takes time for each
+step of its beginning, and for each step from there to the nearest saved states beneath it. So does
+changing a step's cost. A declined offer pays that for every state that it would have dropped before
+its own turn came, since those are taken out and put back.
+
+In bench/main.stet, a million runs of 12 steps, with their lookups and offers, take 30 to 45
+microseconds each and 440 MB in all. An offer just above 100,000 saved states takes 6 to 9 ms.
+
+A state at every step of one long sequence takes time by the square of its length. So does a single
+offer that outweighs all those states: 6 ms for 1,000 of them, and 0.7 s for 10,000.
 
 Recorded sequences are never forgotten, and their memory isn't counted against the budget.

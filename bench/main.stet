@@ -1,4 +1,4 @@
-// Times the trie on large workloads of three shapes.
+// Times the trie on large workloads of four shapes.
 
 import checkpoints { Cost, Trie }
 import random
@@ -27,7 +27,7 @@ fn deep(length: Size) -> Size {
   trie.used()
 }
 
-// The worst case. A state is declined 100 times, and all the saved states are just beneath it.
+// A state is declined 100 times, and all the saved states are just beneath it.
 fn wide(width: Size) -> Size {
   var trie = Trie<Int, Int>.new(width), rng = random.new(1)
   for ending in 0..width {
@@ -37,6 +37,22 @@ fn wide(width: Size) -> Size {
 
   for _ in 0..100 { _ = trie.offer([0], 0, 1) }
   trie.used()
+}
+
+// One sequence has a state at every step. A large state elsewhere would push them all out, but then
+// loses to one more, so they're all put back. Only that offer is timed.
+fn time_chained(length: Size) {
+  var trie = Trie<Int, Int>.new(length + 1)
+  steps = List.filled_by(length, at => at)
+  trie.record(steps, List.filled(length, Cost(1)))
+  for done in 1..=length { _ = trie.offer(steps[..done], done, 1) }
+  for other in [-1, -2] { trie.record([other], [1 << 50]) }
+  _ = trie.offer([-1], 0, 1)
+
+  time("an offer that outweighs a chain of {length.with_commas()} states", () => {
+    _ = trie.offer([-2], 0, length + 1)
+    trie.used()
+  })
 }
 
 fn time<E>(name: Str, workload: fn() -> Size fails E) fails E {
@@ -49,4 +65,6 @@ fn main() {
   time("1,000,000 runs of 12 steps", () => bushy(1_000_000))
   time("a sequence of 1,000,000 steps", () => deep(1_000_000))
   time("100 offers above 100,000 states", () => wide(100_000))
+  time_chained(1_000)
+  time_chained(10_000)
 }
