@@ -5,7 +5,8 @@
   size, a state of size 1 that spares 11 pushes out one of size 10 that spares 100, so the total
   rework rises and space is left empty. The spec gives that rule, so the trie follows it.
 - **Should a state come back if a later drop makes room for it?** A small state may go first, and
-  then a large one that would have made room by itself. The spec drops one at a time, so both go.
+  then a large one that would have made room by itself. With a budget of 10, states of sizes 1 and 9
+  can both go for one of size 2. The spec drops one at a time, so the trie does too.
 - **Does an offered state have to be taken?** We say no. It's weighed with the others, as if it were
   saved. If its own turn to go comes before there's room, it's declined and nothing is dropped.
 - **What counts as a request?** Recording a sequence does, and a lookup doesn't, so a run that does

@@ -99,7 +99,8 @@ is dropped. The rule is greedy, so it may miss the best possible set of states.
 - They're for the step and state types of the demo and the benchmark.
 - `stet add` doesn't use the claims, so it still counts the package's `panic` calls, guards and
   loops. The guards are still checked at run time, and a program that says `must not panic` or
-  `must terminate` can't use the package.
+  `must terminate` can't use the package. Nor does a program's own `claim never panics` or
+  `claim terminates` prove over all of its calls.
 - The trie takes your word for each state, size and cost.
 
 ## What's only tested
