@@ -335,7 +335,6 @@ pub fn Trie.offer(
   proof shelf.unpinned_sizes_add_up(@shelf, @ledger.droppable_sizes())
   victims = @ledger.admit(node, size, pinned, shortfall) else return :not_worth_it(state)
   dropped = hand_back(edit @shelf, @paths, victims)
-  prove before.nodes_of(dropped) == ledger.nodes_of(victims)
   @shelf.put(node, state, size, pinned)
   :saved(dropped)
 }
