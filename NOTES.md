@@ -1,18 +1,7 @@
 # Notes
 
 ## Open questions about the spec
-- **Should a small state push out a large one that spares more in all?** Going by rework per unit of
-  size, a state of size 1 that spares 11 pushes out one of size 10 that spares 100, so the total
-  rework rises and space is left empty. The spec gives that rule, so the trie follows it.
-- **Should a state come back if a later drop makes room for it?** A small state may go first, and
-  then a large one that would have made room by itself. With a budget of 10, states of sizes 1 and 9
-  can both go for one of size 2. The spec drops one at a time, so the trie does too.
-- **Does an offered state have to be taken?** We say no. It's weighed with the others, as if it were
-  saved. If its own turn to go comes before there's room, it's declined and nothing is dropped.
-- **What counts as a request?** Recording a sequence does, and a lookup doesn't, so a run that does
-  both is counted once.
-- **Should old requests fade?** The spec doesn't say so. Sequences and their counts are kept for as
-  long as the trie is, and take none of the budget.
+None.
 
 ## Rules that must always hold
 1. A state that I get back is the one that I offered for an exact beginning of my sequence, and the
@@ -27,12 +16,25 @@
    declined costs me none of the others.
 8. What I'm told was dropped is just what went, each with its own beginning, so I can delete by it.
 9. A `record` that fails changes nothing, and no call panics or runs forever.
+10. With a window of N, every state's worth comes from exactly the latest N requests.
+11. Fading and forgetting never cost me a saved state, or change what a lookup returns.
+12. With a window, after each successful recording, the steps that are recorded are just those of a
+    request that still counts, those that lead to a saved state, and those of the sequence just
+    recorded. Each has its latest cost. No other call forgets anything.
 
 ## Other rules
+- Dropping is greedy and per unit of size, even where that raises the total rework, and a dropped
+  state doesn't come back if a later drop makes room for it.
 - The costs of all the recorded steps have to add up to at most 2^63 - 1, with a shared step counted
-  once, and so do the requests. `record` fails rather than go past that.
-- Worths are compared exactly. In a tie, the state that was offered last goes first, so a state
-  doesn't push out its equal. The count that says which was last starts again after 2^64 offers.
+  once. That covers the steps still recorded and the new ones, before the call forgets any. Without
+  a window, the requests have the same limit. `record` fails rather than go past either.
+- Requests fade one by one, oldest first, so part of a batch may still count. Only a recording with
+  at least one request makes any fade.
+- Worths are compared exactly. With a window, a tie goes against the state whose beginning was last
+  requested longest ago, or never. A request is for every beginning of its sequence, and its time is
+  remembered until the step is forgotten.
+- In any other tie, the state that was offered last goes first, so a state doesn't push out its
+  equal. The counts that say which was last start again after 2^64 offers or recordings.
 - A state of size 0 is never dropped, since that would free nothing.
 - While there's room, any state is taken, even one that spares no rework.
 - The empty beginning always counts as recorded. A state there is on every sequence's way, and
