@@ -14,6 +14,7 @@ import ./trie/paths { Node, Paths, root }
 import ./trie/ranking { Candidate }
 import ./trie/rework { loss }
 import ./trie/shelf { Held, Shelf }
+import ./trie/tally { Tally }
 
 // What it takes to run a step once, in any one unit, such as milliseconds. It's never negative.
 pub type Cost = ledger.Cost
@@ -64,6 +65,7 @@ pub type Trie<Step: Key + Copy + Owned, State: Owned> {
   paths: Paths<Step>,
   ledger: Ledger,
   shelf: Shelf<State>,
+  tally: Tally = Tally.new(),
 }
   claim every node, _ in @shelf.held { node < @paths.node_count() }
   // The ledger has the same nodes and the same saved states, and all that it keeps is up to date.
@@ -119,6 +121,22 @@ pub fn Trie.used(self) -> Size {
   @shelf.used
 }
 
+// Returns how many steps are recorded. One that sequences share, with all before it, counts once.
+pub fn Trie.step_count(self) -> Size {
+  claim never panics
+  claim terminates
+
+  @paths.step_count()
+}
+
+// Returns how many requests count at or beneath a beginning. That's 0 if it isn't recorded.
+pub fn Trie.request_count(self, beginning: [Step]) -> Int {
+  claim never panics
+  claim terminates
+
+  @tally.count(@paths.find(beginning) else return 0)
+}
+
 // Adds a sequence with the cost of each step, and counts a request for it. A step that was recorded
 // before, after the same beginning, takes the new cost. To correct costs only, pass `requests: 0`.
 pub fn Trie.record(edit self, steps: [Step], costs: [Cost], requests: Size = 1) fails Problem {
@@ -162,6 +180,7 @@ pub fn Trie.record(edit self, steps: [Step], costs: [Cost], requests: Size = 1) 
 
   proof known_costs_are_replaced(before, @paths, steps, path, known)
   @ledger.record(path, costs, requests)
+  @tally.add(@paths, path.last() else root, requests)
   prove every other: List<Step> {
     other.is_prefix_of(steps) or @cost_at(other) == before.cost_at(other)
   } by {

@@ -103,6 +103,19 @@ fn held(trie: Letters) -> List<Text> {
   trie.saved_beginnings().map(letters => letters.utf8_lossy()).sorted()
 }
 
+test "a beginning counts the requests at or beneath it, wherever they resume" {
+  var trie = forked(10)
+  _ = trie.offer("abc", "C", 1)
+  expect ["", "a", "ab", "abc", "abx"].map(steps => trie.request_count(steps)) == [6, 6, 5, 3, 0]
+}
+
+test "a shared step is counted once, and the same step after another beginning counts again" {
+  var trie = forked(10)
+  expect Letters.new(10).step_count() == 0 and trie.step_count() == 4
+  trie.record("b", [1], requests: 0)
+  expect trie.step_count() == 5
+}
+
 test "a state spares its steps for each request beneath it" {
   var trie = forked(10)
   _ = trie.offer("ab", "B", 1)

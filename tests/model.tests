@@ -29,6 +29,15 @@ fn Model.total_work(self, saved: [Saved]) -> i128 {
   total
 }
 
+fn Model.request_count(self, beginning: [u8]) -> Int {
+  var total = 0
+  for steps, count in @requests {
+    if steps.starts_with(beginning) { total += count }
+  }
+
+  total
+}
+
 fn Model.loss(self, saved: [Saved], lost: Saved) -> i128 {
   @total_work(saved.filter(one => one != lost)) - @total_work(saved)
 }
@@ -140,6 +149,11 @@ fn Pair.expect_agreement(self) {
     rework = @model.loss(@model.saved, one)
     expect @trie.checkpoint(one.beginning)
       == Checkpoint { size: one.size, rework, is_pinned: one.is_pinned }
+  }
+
+  expect @trie.step_count() == @model.costs.size
+  for beginning in @model.costs.keys() + [[]] {
+    expect @trie.request_count(beginning) == @model.request_count(beginning)
   }
 
   for steps, _ in @model.requests {

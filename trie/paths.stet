@@ -20,6 +20,15 @@ pub fn Paths.new() -> Paths<Step> { Paths { steps: Set(), edges: Set() } }
 
 pub fn Paths.node_count(self) -> Size { @edges.size + 1 }
 
+// Returns the number of nodes besides the root.
+pub fn Paths.step_count(self) -> Size { @edges.size }
+
+pub fn Paths.parent(self, node: Node) -> Node {
+  proved require root < node < @node_count()
+
+  @edges.key_at(node - 1).parent
+}
+
 pub fn Paths.child(self, parent: Node, step: Step) -> Node? {
   edge = Edge { parent, step: try @steps.position(step) }
   (try @edges.position(edge)) + 1
