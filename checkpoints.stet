@@ -12,12 +12,16 @@ import ./trie/contest { Contest }
 import ./trie/ledger { Ledger }
 import ./trie/paths { Node, Paths, root }
 import ./trie/ranking { Candidate }
+import ./trie/recent { Recent }
 import ./trie/rework { loss }
 import ./trie/shelf { Held, Shelf }
 import ./trie/tally { Tally }
 
 // What it takes to run a step once, in any one unit, such as milliseconds. It's never negative.
 pub type Cost = ledger.Cost
+
+// How many of the latest requests count toward a state's worth.
+pub type Window = Size where it >= 1
 
 // Why a call was refused. A call that fails changes nothing.
 pub type Problem = costs_mismatch | totals_too_large | not_saved | pinned
@@ -66,6 +70,8 @@ pub type Trie<Step: Key + Copy + Owned, State: Owned> {
   ledger: Ledger,
   shelf: Shelf<State>,
   tally: Tally = Tally.new(),
+  window_size: Window?,
+  recent: Recent = Recent.new(),  // It's empty if there's no window.
 }
   claim every node, _ in @shelf.held { node < @paths.node_count() }
   // The ledger has the same nodes and the same saved states, and all that it keeps is up to date.
@@ -77,9 +83,11 @@ pub type Trie<Step: Key + Copy + Owned, State: Owned> {
   claim @ledger.is_sound()
   // Just the unpinned states are in line to be dropped.
   claim every node: Node { @ledger.ranking.size_of(node) == @shelf.droppable_size(node) }
-  claim every method { @budget() == (old self).budget() }
+  claim every method {
+    @budget() == (old self).budget() and @window() == (old self).window()
+  }
   // Only recording changes the sequences, their costs or their counts.
-  claim every method except [record] {
+  claim every method except [record, fade] {
     identical(@paths, old @paths) and @ledger.history.differs_only_in_states(old @ledger.history)
   }
   // A pinned state stays as it is until it's unpinned.
@@ -89,19 +97,20 @@ pub type Trie<Step: Key + Copy + Owned, State: Owned> {
     }
   }
 
-// The budget is in the same unit as the states' sizes, such as bytes.
-pub fn Trie.new(budget: Size) -> Trie<Step, State> {
+// The budget is in the same unit as the states' sizes, such as bytes. With a window, only that many
+// of the latest requests count. Without one, they all do.
+pub fn Trie.new(budget: Size, window: Window? = none) -> Trie<Step, State> {
   claim never panics
   claim terminates
 
-  claim result.budget() == budget and result.used() == 0
+  claim result.budget() == budget and result.used() == 0 and result.window() == window
   claim every beginning: List<Step> {
     result.held_at(beginning) is none
       and result.requests_for(beginning) == 0
       and (beginning.is_empty() or result.cost_at(beginning) is none)
   }
 
-  Trie { paths: Paths.new(), ledger: Ledger.new(), shelf: Shelf.new(budget) }
+  Trie { paths: Paths.new(), ledger: Ledger.new(), shelf: Shelf.new(budget), window_size: window }
 }
 
 pub fn Trie.budget(self) -> Size {
@@ -109,6 +118,13 @@ pub fn Trie.budget(self) -> Size {
   claim terminates
 
   @shelf.budget
+}
+
+pub fn Trie.window(self) -> Window? {
+  claim never panics
+  claim terminates
+
+  @window_size
 }
 
 // Returns the total size of the saved states.
@@ -161,10 +177,11 @@ pub fn Trie.record(edit self, steps: [Step], costs: [Cost], requests: Size = 1) 
     other.is_prefix_of(steps) or @cost_at(other) == before.cost_at(other)
   }
 
-  // The requests are counted for this sequence alone.
+  // Without a window, the requests are counted for this sequence alone, and none fades.
   claim every other: List<Step> {
-    @requests_for(other)
-      == before.requests_for(other) + if succeeds and other == steps { requests } else { 0 }
+    @window() is not none
+      or @requests_for(other)
+        == before.requests_for(other) + if succeeds and other == steps { requests } else { 0 }
   }
 
   claim every other: List<Step> { @holds_the_same(before, other) }
@@ -173,14 +190,20 @@ pub fn Trie.record(edit self, steps: [Step], costs: [Cost], requests: Size = 1) 
   known = @known_costs(steps)
   if not @ledger.can_count(known, costs, requests) { fail :totals_too_large }
 
+  // The old requests fade first, so that there are never more than the window holds.
+  counted: Size = min(requests, @window_size else requests)
+  if @window_size is some(window) { @fade(window - counted) }
+
   path = @paths.add(steps)
   prove every done in 0..=steps.size {
     @paths.node_of(steps[..done]) is some(node) and node == paths.end_of(path, done)
   }
 
   proof known_costs_are_replaced(before, @paths, steps, path, known)
-  @ledger.record(path, costs, requests)
-  @tally.add(@paths, path.last() else root, requests)
+  end = path.last() else root
+  @ledger.record(path, costs, counted)
+  @tally.add(@paths, end, counted)
+  if @window_size is not none { @recent.push(end, counted) }
   prove every other: List<Step> {
     other.is_prefix_of(steps) or @cost_at(other) == before.cost_at(other)
   } by {
@@ -189,11 +212,14 @@ pub fn Trie.record(edit self, steps: [Step], costs: [Cost], requests: Size = 1) 
       paths.one_beginning_each(@paths, other, steps[..at + 1])
     }
   }
+}
 
-  prove every other: List<Step> {
-    @requests_for(other) == before.requests_for(other) + if other == steps { requests } else { 0 }
-  } by {
-    paths.one_beginning_each(@paths, other, steps)
+// Lets the oldest requests fade, until at most `kept` count.
+fn Trie.fade(edit self, kept: Size) {
+  while @recent.size > kept {
+    faded = @recent.take_oldest(@recent.size - kept)
+    @ledger.add_requests(faded.end, -faded.count)
+    @tally.add(@paths, faded.end, -faded.count)
   }
 }
 

@@ -2,7 +2,7 @@
 // and keeps no totals. It finds what a loss would add by rerunning every request without the state.
 
 import big { Nat }
-import checkpoints { Checkpoint, Cost, Dropped, Outcome, Trie }
+import checkpoints { Checkpoint, Cost, Dropped, Outcome, Trie, Window }
 import random
 
 type Sequence = List<u8>
@@ -10,13 +10,25 @@ type Saved { beginning: Sequence, state: Int, size: Size, is_pinned: Bool }
 
 type Model {
   budget: Size,
-  costs: Map<Sequence, Cost> = Map(),  // The cost of each beginning's last step.
-  requests: Map<Sequence, Int> = Map(),
-  saved: List<Saved> = [],  // The oldest is first.
+  window: Window? = none,
+  costs: Map<Sequence, Cost> = Map(),       // The cost of each beginning's last step.
+  recordings: List<(Sequence, Size)> = [],  // Every one that succeeded, with its requests.
+  requests: Map<Sequence, Int> = Map(),     // Those that count, for each sequence ever recorded.
+  saved: List<Saved> = [],                  // The oldest is first.
 }
 
 fn deepest(saved: [Saved], steps: [u8]) -> Saved? {
   saved.filter(one => steps.starts_with(one.beginning)).max_by(one => one.beginning.size)
+}
+
+// Counts the requests afresh, from the latest back.
+fn Model.recount(edit self) {
+  for _, edit count in @requests { count = 0 }
+  var left = Int(@window else Int.max_value())
+  for (steps, requests) in reverse @recordings {
+    @requests.get_or_insert(steps, 0) += min(requests, left)
+    left -= min(requests, left)
+  }
 }
 
 fn Model.total_work(self, saved: [Saved]) -> i128 {
@@ -97,17 +109,22 @@ type Call =
 
 type Pair { trie: Trie<u8, Int>, model: Model }
 
+fn Pair.new(budget: Size, window: Window? = none) -> Pair {
+  Pair { trie: Trie.new(budget, window), model: Model { budget, window } }
+}
+
 fn Pair.record(edit self, steps: [u8], costs: [Cost], requests: Size) {
   var all_costs = copy @model.costs
   for at, cost in costs { all_costs[steps[..at + 1]] = cost }
   total_cost = all_costs.values().sum(cost => i128(cost))
   total_requests = i128(@model.requests.values().sum()) + requests
-  if max(total_cost, total_requests) > Int.max_value() {
+  if total_cost > Int.max_value() or (@model.window is none and total_requests > Int.max_value()) {
     expect @trie.record(steps, costs, requests) fails :totals_too_large
   } else {
     @trie.record(steps, costs, requests)
     @model.costs = all_costs
-    @model.requests.get_or_insert(steps, 0) += requests
+    @model.recordings.push((steps, requests))
+    @model.recount()
   }
 
   recorded = @model.costs.count((beginning, _) => steps.starts_with(beginning))
@@ -169,8 +186,8 @@ fn Pair.expect_agreement(self) {
 
 fn steps_of(word: Word) -> Sequence { word.map(letter => u8(letter)) }
 
-fn compare(budget: Size, calls: [Call]) {
-  var pair = Pair { trie: Trie.new(budget), model: Model { budget } }
+fn compare(budget: Size, calls: [Call], window: Window? = none) {
+  var pair = Pair.new(budget, window)
   for state, call in calls {
     match call {
       :record(word, costs, requests) =>
@@ -269,7 +286,7 @@ fn Pair.call_near_limits(edit self, edit rng: random.Rng, state: Int) {
 test "long sequences with numbers near the limits agree with the model" {
   var rng = random.new(each(0..12))
   budget = max_size - rng.below(2)
-  var pair = Pair { trie: Trie.new(budget), model: Model { budget } }
+  var pair = Pair.new(budget)
 
   // A call counts at most 2^56 requests, so it takes 128 to reach the limit.
   for _ in 0..each(0, 122) { pair.record([0, 1, 2], [1, 1, 1], max_size) }
@@ -282,7 +299,7 @@ test "long sequences with numbers near the limits agree with the model" {
 // The runs above seldom take several siblings away and then change something above the rest.
 test "siblings that come and go agree with the model" {
   var rng = random.new(each(0..6))
-  var pair = Pair { trie: Trie.new(100), model: Model { budget: 100 } }
+  var pair = Pair.new(100)
   for state in 0..200 {
     steps: Sequence = [0, u8(rng.below(2)), u8(rng.below(6)), 0]
     pair.record(steps, steps.map(_ => Cost(rng.below(50))), rng.below(3))
@@ -295,4 +312,9 @@ test "siblings that come and go agree with the model" {
 
     pair.expect_agreement()
   }
+}
+
+// These have no states that tie, since nothing is dropped.
+test "any calls agree with the model, with a window" (window: Small, calls: List<Call>) {
+  compare(max_size, calls, window + 1)
 }

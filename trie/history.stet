@@ -92,7 +92,7 @@ pub spec fn History.with_saved(self, node: Int, is_saved: Bool) -> History {
 }
 
 pub spec fn History.with_requests(self, node: Int, added: Int) -> History {
-  require @has(node), added >= 0
+  require @has(node), @requests(node) + added >= 0
 
   requests = @requests(node) + added
   History { places: @places.with_item_at(node, Place { ..@places[node], requests }) }

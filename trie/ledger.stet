@@ -133,12 +133,21 @@ pub fn Ledger.record(edit self, path: [Node], costs: [Cost], requests: Size) {
   end = @open_accounts(path)
   prove path.sum(node => @history.cost(node)) == path.sum(node => before.cost(node))
   @set_costs(path, costs)
-  spec recosted = @history
-  @history = proof_only(@history.with_requests(end, requests))
-  proof rework.requests_add_demand(recosted, @history, end, requests)
-  proof rework.redo_costs_are_kept(recosted, @history)
-  @add_demand(end, requests)
-  @total_requests += requests
+  @add_requests(end, requests)
+}
+
+// Changes the number of requests that end at a node. The change is negative when they fade.
+pub fn Ledger.add_requests(edit self, end: Node, change: Int) {
+  proved require @is_sound() and @history.has(end)
+  proved require @history.requests(end) + change >= 0 and @history.has_room_for(0, change)
+  claim @is_sound() and @history == (old @history).with_requests(end, change)
+  claim @ranking.same_members(old @ranking)
+
+  @history = proof_only(@history.with_requests(end, change))
+  proof rework.requests_add_demand(old @history, @history, end, change)
+  proof rework.redo_costs_are_kept(old @history, @history)
+  @add_demand(end, change)
+  @total_requests += change
 }
 
 // Gives an account to each node of a path that's new, and returns the node that the path ends at.

@@ -1,0 +1,36 @@
+// Keeps the requests that count in the order that they were made, so that the oldest can fade.
+
+import ./paths { Node }
+
+// Some requests in a row for the sequence that ends at one node.
+pub data Batch { end: Node, count: Size }
+
+pub type Recent { batches: Deque<Batch> = Deque(), pub readonly size: Size = 0 }
+
+pub fn Recent.new() -> Recent { Recent {} }
+
+pub fn Recent.push(edit self, end: Node, count: Size) {
+  proved require @size + count <= Size.largest()
+
+  if count == 0 { return }
+  @size += count
+  if edit @batches.last() is some(last) and last.end == end {
+    last.count += count
+  } else {
+    @batches.push_back(Batch { end, count })
+  }
+}
+
+// Takes out the oldest batch, or just `most` of its requests if it has more.
+pub fn Recent.take_oldest(edit self, most: Size) -> Batch {
+  proved require 0 < most <= @size
+
+  oldest = @batches.pop_front() else panic("every request is in a batch")
+  count = min(oldest.count, most)
+  if count < oldest.count {
+    @batches.push_front(Batch { ..oldest, count: oldest.count - count })
+  }
+
+  @size -= count
+  Batch { ..oldest, count }
+}
