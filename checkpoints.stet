@@ -203,7 +203,11 @@ pub fn Trie.record(edit self, steps: [Step], costs: [Cost], requests: Size = 1) 
   end = path.last() else root
   @ledger.record(path, costs, counted)
   @tally.add(@paths, end, counted)
-  if @window_size is not none { @recent.push(end, counted) }
+  if @window_size is not none and counted > 0 {
+    @recent.push(end, counted)
+    @ledger.note_request(path)
+  }
+
   prove every other: List<Step> {
     other.is_prefix_of(steps) or @cost_at(other) == before.cost_at(other)
   } by {

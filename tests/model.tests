@@ -11,10 +11,11 @@ type Saved { beginning: Sequence, state: Int, size: Size, is_pinned: Bool }
 type Model {
   budget: Size,
   window: Window? = none,
-  costs: Map<Sequence, Cost> = Map(),       // The cost of each beginning's last step.
-  recordings: List<(Sequence, Size)> = [],  // Every one that succeeded, with its requests.
-  requests: Map<Sequence, Int> = Map(),     // Those that count, for each sequence ever recorded.
-  saved: List<Saved> = [],                  // The oldest is first.
+  costs: Map<Sequence, Cost> = Map(),         // The cost of each beginning's last step.
+  recordings: List<(Sequence, Size)> = [],    // Every one that succeeded, with its requests.
+  requests: Map<Sequence, Int> = Map(),       // Those that count, for each sequence ever recorded.
+  last_requests: Map<Sequence, Int> = Map(),  // Which recording last requested each beginning.
+  saved: List<Saved> = [],                    // The oldest is first.
 }
 
 fn deepest(saved: [Saved], steps: [u8]) -> Saved? {
@@ -62,13 +63,16 @@ fn times(loss: i128, size: Size) -> Nat {
 fn Model.next_to_go(self, saved: [Saved]) -> Saved {
   losses =
     saved.filter(one => not one.is_pinned and one.size > 0).map(one => (one, @loss(saved, one)))
-  (least, _) = losses.last_where(((one, loss)) => {
+  least = losses.filter(((one, loss)) => {
     losses.all(
       ((other, other_loss)) => times(loss, other.size).compare(times(other_loss, one.size)) <= 0
     )
-  }) else panic("something can be dropped")
+  })
 
-  least
+  // The first of those that tie is taken, so the newest has to be first.
+  (next, _) = least.reversed().min_by(((one, _)) => @last_requests.get(one.beginning) else -1)
+    else panic("something can be dropped")
+  next
 }
 
 fn Model.offer(edit self, offered: Saved) -> Outcome<u8, Int> {
@@ -125,6 +129,9 @@ fn Pair.record(edit self, steps: [u8], costs: [Cost], requests: Size) {
     @model.costs = all_costs
     @model.recordings.push((steps, requests))
     @model.recount()
+    if @model.window is not none and requests > 0 {
+      for done in 0..=steps.size { @model.last_requests[steps[..done]] = @model.recordings.size }
+    }
   }
 
   recorded = @model.costs.count((beginning, _) => steps.starts_with(beginning))
@@ -314,7 +321,47 @@ test "siblings that come and go agree with the model" {
   }
 }
 
-// These have no states that tie, since nothing is dropped.
-test "any calls agree with the model, with a window" (window: Small, calls: List<Call>) {
-  compare(max_size, calls, window + 1)
+test "any calls agree with the model, with a window" (
+  budget: Small,
+  window: Small,
+  calls: List<Call>,
+) {
+  compare(budget, calls, window + 1)
+}
+
+// Most offers are for a beginning of one of the last few sequences, since the rest soon fade.
+fn Pair.call_near_recent(edit self, edit rng: random.Rng, state: Int, letters: Int) {
+  var steps = rng.choice(@model.recordings.last_items(4))?.0 else []
+  if rng.below(4) == 0 { steps = rng.choice(@model.saved)?.beginning else [] }
+  steps.truncate(max(rng.below(steps.size + 1), rng.below(steps.size + 1)))
+  match rng.below(20) {
+    0..=6 => {
+      steps.truncate(rng.below(5))
+      for _ in 0..rng.below(4) { steps.push(u8(rng.below(letters))) }
+      @record(steps, steps.map(_ => Cost(rng.below(4))), rng.below(4))
+    }
+    7..=8 => @set_pinned(steps, rng.below(3) == 0)
+    9..=10 => @remove(steps)
+    else =>
+      @offer(Saved { beginning: steps, state, size: rng.below(4), is_pinned: rng.below(25) == 0 })
+  }
+}
+
+test "long and crowded runs agree with the model, with a window" {
+  var rng = random.new(each(0..8))
+  var pair = Pair.new(3 + rng.below(15), each(1, 2, 5, 30))
+  letters = each(2, 6)
+  for state in 0..300 {
+    pair.call_near_recent(edit rng, state, letters)
+    pair.expect_agreement()
+  }
+}
+
+test "numbers near the limits agree with the model, with a window" {
+  var rng = random.new(each(0..6))
+  var pair = Pair.new(max_size, each(1, 3, max_size - 1, max_size))
+  for state in 0..100 {
+    pair.call_near_limits(edit rng, state)
+    pair.expect_agreement()
+  }
 }

@@ -66,3 +66,53 @@ test "a recording that has no requests, or that fails, makes none fade" {
   expect trie.record("c", [Int.max_value()]) fails :totals_too_large
   expect trie.request_count("a") == 1
 }
+
+// Records a sequence, offers a state at its end, and returns the states that were dropped for it.
+fn run(edit trie: Letters, steps: Str) -> List<Text>? {
+  record(edit trie, steps)
+  dropped_for(edit trie, steps)
+}
+
+test "of the states that spare nothing, the one that was requested longest ago goes" {
+  var trie = Letters.new(2, window: 1)
+  expect run(edit trie, "a") == [] and run(edit trie, "b") == []
+  (again, gone) = each((none, "a"), (some(1), "b"), (some(0), "a"))
+  if again is some(requests) { record(edit trie, "a", requests) }
+  expect run(edit trie, "c") == [gone]
+}
+
+test "without a window, a state doesn't push out its equal, however long ago that was requested" {
+  var trie = Letters.new(2)
+  expect run(edit trie, "a") == [] and run(edit trie, "b") == []
+  record(edit trie, "c")
+  expect trie.offer("c", "c", 1) == :not_worth_it("c")
+}
+
+test "a request is for every beginning of its sequence, wherever it resumes" {
+  var trie = Letters.new(3, window: 1)
+  record(edit trie, "ax")
+  expect dropped_for(edit trie, "a") == []
+  expect run(edit trie, "b") == [] and run(edit trie, "ay") == []
+  expect run(edit trie, "c") == ["b"]
+  expect run(edit trie, "d") == ["ay"]
+}
+
+test "a beginning that was never requested goes before any that was, even as it's offered" {
+  var trie = Letters.new(2, window: 1)
+  record(edit trie, "a", requests: 0)
+  _ = dropped_for(edit trie, "a")
+  _ = run(edit trie, "b")
+  record(edit trie, "c")
+  record(edit trie, "d", requests: 0)
+  expect trie.offer("d", "d", 1) == :not_worth_it("d")
+  expect dropped_for(edit trie, "") == ["a"]
+}
+
+test "a request that comes while a state is pinned is remembered" {
+  var trie = Letters.new(2, window: 1)
+  for steps in ["a", "b"] { _ = run(edit trie, steps) }
+  trie.pin("a")
+  record(edit trie, "a")
+  trie.unpin("a")
+  expect run(edit trie, "c") == ["b"]
+}

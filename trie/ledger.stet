@@ -23,6 +23,8 @@ type Account {
   redo_cost: Int? = none,
   // How many offers were weighed before the latest one here.
   arrival: u64 = 0,
+  // The number of the latest batch of requests at or beneath this node, or 0 if none was noted.
+  last_request: u64 = 0,
   // The children with a saved state at or beneath them, so that a search for those skips the rest.
   branches: List<Node> = [],
   // Where this node is among its parent's branches, while it's one of them.
@@ -44,8 +46,9 @@ pub type Ledger {
   pub readonly ranking: Ranking = Ranking.new(),
   total_cost: i128 = 0,
   total_requests: Int = 0,
-  // This only breaks ties, so after 2^64 offers it starts again, and doesn't stop the program.
+  // These only break ties, so after 2^64 they start again, and don't stop the program.
   arrivals: u64 = 0,
+  batches: u64 = 0,
   pub readonly history: ProofOnly<History>,
 }
   claim @accounts.size == @history.places.size
@@ -148,6 +151,24 @@ pub fn Ledger.add_requests(edit self, end: Node, change: Int) {
   proof rework.redo_costs_are_kept(old @history, @history)
   @add_demand(end, change)
   @total_requests += change
+}
+
+// Notes that the root and every node of a path were just requested, to break ties by.
+pub fn Ledger.note_request(edit self, path: [Node]) {
+  proved require @is_sound() and @history.is_path(path)
+  claim @is_sound() and @history == old @history and @ranking.same_members(old @ranking)
+
+  @batches = @batches +% 1
+  @set_last_request(root)
+  for node in path { @set_last_request(node) }
+}
+
+fn Ledger.set_last_request(edit self, node: Node) {
+  proved require @is_sound() and @history.has(node)
+  claim @is_sound() and @ranking.same_members(old @ranking)
+
+  @accounts[node].last_request = @batches
+  @ranking.set_last_request(node, @batches)
 }
 
 // Gives an account to each node of a path that's new, and returns the node that the path ends at.
@@ -303,7 +324,13 @@ pub fn Ledger.rank(edit self, node: Node, size: Size) {
 
   if size == 0 { return }
   account = @accounts[node]
-  @ranking.add(Candidate { node, rework: account.rework(), size, arrival: account.arrival })
+  @ranking.add(Candidate {
+    node,
+    rework: account.rework(),
+    size,
+    last_request: account.last_request,
+    arrival: account.arrival,
+  })
 }
 
 // Keeps a saved state from being dropped.

@@ -7,16 +7,20 @@ pub data Candidate {
   node: Node,
   rework: i128,
   size: Size,
-  arrival: u64,  // It's larger for a state that was offered later.
+  last_request: u64 = 0,  // It's larger for a beginning that was requested later, or 0 for never.
+  arrival: u64,           // It's larger for a state that was offered later.
 } where rework >= 0 and size > 0
 
-// Whether `a` is dropped before `b`. In a tie the newer state goes, so that equals don't keep
-// pushing each other out before any is used.
+// Whether `a` is dropped before `b`. In a tie the one that was requested longer ago goes. If that
+// ties too the newer state goes, so that equals don't keep pushing each other out before any is
+// used.
 fn goes_before(a: Candidate, b: Candidate) -> Bool {
   claim if result { is_worth_at_most(a, b) } else { is_worth_at_most(b, a) }
 
   order = compare_worth(a, b)
-  order < 0 or (order == 0 and a.arrival > b.arrival)
+  if order != 0 { return order < 0 }
+  if a.last_request != b.last_request { return a.last_request < b.last_request }
+  a.arrival > b.arrival
 }
 
 pub spec fn is_worth_at_most(a: Candidate, b: Candidate) -> Bool {
@@ -121,6 +125,19 @@ pub fn Ranking.set_rework(edit self, node: Node, rework: i128) {
 
   at = @heap.position(node) else return
   @heap.items[at].rework = rework
+  @heap.settle(at)
+}
+
+// Changes when a node was last requested, if it's ranked.
+pub fn Ranking.set_last_request(edit self, node: Node, last_request: u64) {
+  claim @same_but_for(old self, node)
+  claim match (old self).get(node) {
+    some(was) => @get(node) == Candidate { ..was, last_request }
+    none => @get(node) is none
+  }
+
+  at = @heap.position(node) else return
+  @heap.items[at].last_request = last_request
   @heap.settle(at)
 }
 

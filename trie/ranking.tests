@@ -14,6 +14,13 @@ test "in a tie the newer state goes first" {
   expect goes_before(newer, older) and not goes_before(older, newer)
 }
 
+test "in a tie the state that was requested longer ago goes first, even if it's the older" {
+  rework = each(i128(0), i128(1), i128(1) << 124)
+  stale = Candidate { node: 1, rework: 2 * rework, size: 6, last_request: each(0, 1), arrival: 0 }
+  fresh = Candidate { node: 2, rework, size: 3, last_request: 2, arrival: 1 }
+  expect goes_before(stale, fresh) and not goes_before(fresh, stale)
+}
+
 type FewNodes = Int where 0 <= it < 20
 type Change = set(FewNodes, u8) | remove(FewNodes)
 

@@ -10,9 +10,8 @@ pub type Recent { batches: Deque<Batch> = Deque(), pub readonly size: Size = 0 }
 pub fn Recent.new() -> Recent { Recent {} }
 
 pub fn Recent.push(edit self, end: Node, count: Size) {
-  proved require @size + count <= Size.largest()
+  proved require count > 0 and @size + count <= Size.largest()
 
-  if count == 0 { return }
   @size += count
   if edit @batches.last() is some(last) and last.end == end {
     last.count += count
