@@ -73,10 +73,10 @@ pub type Trie<Step: Key + Copy + Owned, State: Owned> {
   window_size: Window?,
   recent: Recent = Recent.new(),  // It's empty if there's no window.
 }
-  claim every node, _ in @shelf.held { node < @paths.node_count() }
+  claim every node, _ in @shelf.held { node < @paths.node_limit() }
   // The ledger has the same nodes and the same saved states, and all that it keeps is up to date.
-  claim @ledger.history.places.size == @paths.node_count()
-  claim every node in 0..@paths.node_count() {
+  claim @ledger.history.places.size == @paths.node_limit()
+  claim every node in 0..@paths.node_limit() {
     @ledger.history.parent(node) == @paths.parent_of(node)
   }
   claim every node: Node { @ledger.history.is_saved(node) == @shelf.held.has(node) }
@@ -398,7 +398,7 @@ fn hand_back<Step: Key + Copy + Owned, State: Owned>(
 
   proved require ledger.are_distinct(victims)
   proved require every victim in victims {
-    victim.node < shape.node_count() and before.droppable_size(victim.node) == victim.size
+    victim.node < shape.node_limit() and before.droppable_size(victim.node) == victim.size
   }
 
   claim result.size == victims.size and states.budget == before.budget
@@ -575,7 +575,7 @@ spec fn Trie.requests_for(self, steps: [Step]) -> Int {
 
 // The contest that starts when a state is offered for a node.
 spec fn Trie.contest(self, node: Node, size: Size, is_pinned: Bool) -> Contest {
-  require node < @paths.node_count()
+  require node < @paths.node_limit()
 
   @ledger.contest(node, if is_pinned { 0 } else { size }, @used() + size - @budget())
 }

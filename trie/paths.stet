@@ -1,6 +1,8 @@
 // The shape of the trie. It gives a number to each beginning of the sequences that were added.
 
-// Stands for one beginning. Nodes are numbered as they're added, so a parent comes first.
+import ./numbering { Numbering }
+
+// Stands for one beginning. Once that's removed, its number may go to another.
 pub type Node = Size
 
 // The beginning that has no steps.
@@ -9,29 +11,37 @@ pub const root: Node = 0
 type Edge { parent: Node, step: Size }
 
 pub type Paths<Step: Key + Copy + Owned> {
-  steps: Set<Step>,  // Each step is stored once, and an edge has its position here.
-  edges: Set<Edge>,  // The edge at position n leads to node n + 1.
+  // Each step is stored once, and an edge has its number.
+  steps: Numbering<Step> = Numbering.new(),
+  edges: Numbering<Edge> = Numbering.new(),  // The edge with number n leads to node n + 1.
+  step_uses: List<Size> = [],                // How many edges have each step.
+  child_counts: List<Size> = [0],
 }
-  claim every at in 0..@edges.size {
-    @edges.key_at(at).parent <= at and @edges.key_at(at).step < @steps.size
-  }
 
-pub fn Paths.new() -> Paths<Step> { Paths { steps: Set(), edges: Set() } }
+pub fn Paths.new() -> Paths<Step> { Paths {} }
 
-pub fn Paths.node_count(self) -> Size { @edges.size + 1 }
+// Every node is below this.
+pub fn Paths.node_limit(self) -> Size { @child_counts.size }
 
 // Returns the number of nodes besides the root.
-pub fn Paths.step_count(self) -> Size { @edges.size }
+pub fn Paths.step_count(self) -> Size { @edges.count() }
+
+pub fn Paths.has(self, node: Node) -> Bool { node == root or @edges.has(node - 1) }
+
+// Whether it's a node with no children. The root never counts as one.
+pub fn Paths.is_leaf(self, node: Node) -> Bool {
+  node != root and @has(node) and @child_counts[node] == 0
+}
 
 pub fn Paths.parent(self, node: Node) -> Node {
-  proved require root < node < @node_count()
+  proved require node != root and @has(node)
 
-  @edges.key_at(node - 1).parent
+  @edges.key(node - 1).parent
 }
 
 pub fn Paths.child(self, parent: Node, step: Step) -> Node? {
-  edge = Edge { parent, step: try @steps.position(step) }
-  (try @edges.position(edge)) + 1
+  edge = Edge { parent, step: try @steps.find(step) }
+  (try @edges.find(edge)) + 1
 }
 
 // Adds a sequence, and returns the node that each of its steps leads to.
@@ -42,7 +52,7 @@ pub fn Paths.add(edit self, steps: [Step]) -> List<Node> {
   for at, step in steps {
     // So far, it's as if just the first steps had been added.
     invariant @grew_from(old self) and @added(old self, steps[..at], path)
-    invariant node == end_of(path, at) and node < @node_count()
+    invariant node == end_of(path, at) and node < @node_limit()
 
     node = @child_or_add(node, step)
     path.push(node)
@@ -52,18 +62,30 @@ pub fn Paths.add(edit self, steps: [Step]) -> List<Node> {
 }
 
 fn Paths.child_or_add(edit self, parent: Node, step: Step) -> Node {
-  require parent < @node_count()
-  claim @child(parent, step) == result and result < @node_count()
+  proved require @has(parent)
+  claim @child(parent, step) == result and @has(result) and @parent_of(result) == parent
   claim @grew_from(old self) and @keeps_parents(old self)
-  claim result > parent and @parent_of(result) == parent
-  claim @node_count() == max((old self).node_count(), result + 1)
-    and result <= (old self).node_count()
 
   if @child(parent, step) is some(node) { return node }
-  @steps.add(step)
-  position = @steps.position(step) else panic("the step was just added")
-  @edges.add(Edge { parent, step: position })
-  @edges.size
+  number = @steps.find(step) else @steps.add(step)
+  if number == @step_uses.size { @step_uses.push(0) }
+  @step_uses[number] += 1
+
+  node = @edges.add(Edge { parent, step: number }) + 1
+  if node == @child_counts.size { @child_counts.push(0) }
+  @child_counts[parent] += 1
+  node
+}
+
+// Removes a leaf, and its step too if no other edge has that.
+pub fn Paths.remove(edit self, leaf: Node) {
+  proved require @is_leaf(leaf)
+
+  edge = @edges.key(leaf - 1)
+  @edges.remove(leaf - 1)
+  @child_counts[edge.parent] -= 1
+  @step_uses[edge.step] -= 1
+  if @step_uses[edge.step] == 0 { @steps.remove(edge.step) }
 }
 
 pub fn Paths.find(self, beginning: [Step]) -> Node? {
@@ -81,16 +103,16 @@ pub fn Paths.find(self, beginning: [Step]) -> Node? {
 
 // Returns the beginning that a node stands for.
 pub fn Paths.steps_to(self, node: Node) -> List<Step> {
-  require node < @node_count()
+  require node < @node_limit()
   claim @node_of(result) == node by { steps_lead_back(self, node) }
 
   var beginning = List<Step>(), at = node
   while at != root {
     decreases at
-    invariant at < @node_count() and @beginning_of(at) + beginning.reversed() == @beginning_of(node)
+    invariant at < @node_limit() and @beginning_of(at) + beginning.reversed() == @beginning_of(node)
 
-    edge = @edges.key_at(at - 1)
-    beginning.push(@steps.key_at(edge.step))
+    edge = @edges.key(at - 1)
+    beginning.push(@steps.key(edge.step))
     at = edge.parent
   }
 
@@ -101,7 +123,7 @@ pub fn Paths.steps_to(self, node: Node) -> List<Step> {
 // The node that a beginning leads to, if it was added.
 pub spec fn Paths.node_of(self, beginning: [Step]) -> Node? {
   claim if result is some(node) {
-    node < @node_count() and (node == root) == (beginning.size == 0)
+    node < @node_limit() and (node == root) == (beginning.size == 0)
   }
 
   if beginning.size == 0 { return root }
@@ -111,28 +133,28 @@ pub spec fn Paths.node_of(self, beginning: [Step]) -> Node? {
 
 // The beginning that leads to a node.
 spec fn Paths.beginning_of(self, node: Node) -> List<Step> {
-  require node < @node_count()
+  require node < @node_limit()
   decreases node
 
   if node == root { return [] }
-  edge = @edges.key_at(node - 1)
-  @beginning_of(edge.parent) + [@steps.key_at(edge.step)]
+  edge = @edges.key(node - 1)
+  @beginning_of(edge.parent) + [@steps.key(edge.step)]
 }
 
 proof fn steps_lead_back<Step: Key + Copy + Owned>(paths: Paths<Step>, node: Node) {
-  require node < paths.node_count()
+  require node < paths.node_limit()
   decreases node
   claim paths.node_of(paths.beginning_of(node)) == node
 
-  if node != root { steps_lead_back(paths, paths.edges.key_at(node - 1).parent) }
+  if node != root { steps_lead_back(paths, paths.edges.key(node - 1).parent) }
 }
 
 pub spec fn Paths.parent_of(self, node: Int) -> Int {
-  if 0 < node < @node_count() { @edges.key_at(node - 1).parent } else { root }
+  if @edges.has(node - 1) { @edges.key(node - 1).parent } else { root }
 }
 
 spec fn Paths.keeps_parents(self, before: Paths<Step>) -> Bool {
-  every node in 0..before.node_count() { @parent_of(node) == before.parent_of(node) }
+  every node in 0..before.node_limit() { @parent_of(node) == before.parent_of(node) }
 }
 
 // The node that a path has reached after some of its steps.
@@ -144,15 +166,15 @@ pub spec fn end_of(path: [Int], done: Int) -> Int {
 // numbers.
 pub spec fn Paths.added(self, before: Paths<Step>, steps: [Step], path: [Node]) -> Bool {
   path.size == steps.size
-    and @node_count() == max(before.node_count(), end_of(path, path.size) + 1)
+    and @node_limit() == max(before.node_limit(), end_of(path, path.size) + 1)
     and @keeps_parents(before)
-    and (every node in before.node_count()..@node_count() { path.has(node) })
+    and (every node in before.node_limit()..@node_limit() { path.has(node) })
     and every at, node in path {
       parent = end_of(path, at)
-      parent < node < @node_count()
+      parent < node < @node_limit()
         and @child(Node(parent), steps[at]) == node
         and @parent_of(node) == parent
-        and (node < before.node_count() or node == max(before.node_count(), parent + 1))
+        and (node < before.node_limit() or node == max(before.node_limit(), parent + 1))
     }
 }
 
@@ -173,11 +195,11 @@ pub proof fn path_is_followed<Step: Key + Copy + Owned>(
 
 // Every edge that was there is as it was, and the others lead to new nodes.
 pub spec fn Paths.grew_from(self, before: Paths<Step>) -> Bool {
-  @node_count() >= before.node_count() and every parent: Node {
+  @node_limit() >= before.node_limit() and every parent: Node {
     every step: Step {
       match before.child(parent, step) {
         some(node) => @child(parent, step) == node
-        none => (@child(parent, step) else before.node_count()) >= before.node_count()
+        none => (@child(parent, step) else before.node_limit()) >= before.node_limit()
       }
     }
   }
@@ -211,7 +233,7 @@ pub proof fn nodes_are_kept<Step: Key + Copy + Owned>(
   decreases beginning.size
   claim match before.node_of(beginning) {
     some(node) => after.node_of(beginning) == node
-    none => (after.node_of(beginning) else before.node_count()) >= before.node_count()
+    none => (after.node_of(beginning) else before.node_limit()) >= before.node_limit()
   }
 
   if beginning.size > 0 {

@@ -4,7 +4,7 @@ test "sequences share the nodes of the beginning that they share" {
   var paths = Paths<Text>.new()
   _ = paths.add(["load", "blur", "crop"])
   _ = paths.add(["load", "crop"])
-  expect paths.node_count() == 5
+  expect paths.step_count() == 4
   expect paths.find([]) == root
   expect paths.find(["load", "blur"]) == 2
   expect paths.find(["crop"]) is none
@@ -22,4 +22,27 @@ test "just the added beginnings have nodes" (sequences: List<List<Letter>>, othe
 
   was_added = other.is_empty() or sequences.any(steps => steps.first_items(other.size) == other)
   expect (paths.find(other) is not none) == was_added
+}
+
+test "a leaf that's removed leaves the rest as it was, and its number is used again" {
+  var paths = Paths<Text>.new()
+  [load, blur] = paths.add(["load", "blur"]) else panic("there are two steps")
+  expect paths.is_leaf(blur) and not paths.is_leaf(load)
+  paths.remove(blur)
+  expect paths.find(["load", "blur"]) is none and not paths.has(blur)
+  expect paths.find(["load"]) == load and paths.is_leaf(load)
+
+  paths.remove(load)
+  _ = paths.add(["crop", "crop"])
+  expect paths.node_limit() == 3 and paths.find(["load"]) is none
+}
+
+test "a step is stored until the last edge that has it is removed" {
+  var paths = Paths<Text>.new()
+  first = paths.add(["blur"])[0]
+  second = paths.add(["load", "blur"])[1]
+  paths.remove(first)
+  expect paths.steps_to(second) == ["load", "blur"]
+  paths.remove(second)
+  expect paths.steps.count() == 1
 }

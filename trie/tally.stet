@@ -13,7 +13,7 @@ pub fn Tally.count(self, node: Node) -> Int {
 
 // Changes the count of each node from the end of a sequence up to the root.
 pub fn Tally.add<Step: Key + Copy + Owned>(edit self, shape: Paths<Step>, end: Node, change: Int) {
-  @counts.grow_to(shape.node_count(), 0)
+  @counts.grow_to(shape.node_limit(), 0)
   var node = end
   loop {
     @counts[node] += change
