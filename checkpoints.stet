@@ -72,6 +72,9 @@ pub type Trie<Step: Key + Copy + Owned, State: Owned> {
   tally: Tally = Tally.new(),
   window_size: Window?,
   recent: Recent = Recent.new(),  // It's empty if there's no window.
+  // The nodes that may not be needed any more, so that forgetting doesn't have to search for them.
+  // It's empty too if there's no window.
+  loose_ends: Set<Node> = Set(),
 }
   claim every node, _ in @shelf.held { node < @paths.node_limit() }
   // The ledger has the same nodes and the same saved states, and all that it keeps is up to date.
@@ -87,7 +90,7 @@ pub type Trie<Step: Key + Copy + Owned, State: Owned> {
     @budget() == (old self).budget() and @window() == (old self).window()
   }
   // Only recording changes the sequences, their costs or their counts.
-  claim every method except [record, fade] {
+  claim every method except [record, fade, forget] {
     identical(@paths, old @paths) and @ledger.history.differs_only_in_states(old @ledger.history)
   }
   // A pinned state stays as it is until it's unpinned.
@@ -155,6 +158,9 @@ pub fn Trie.request_count(self, beginning: [Step]) -> Int {
 
 // Adds a sequence with the cost of each step, and counts a request for it. A step that was recorded
 // before, after the same beginning, takes the new cost. To correct costs only, pass `requests: 0`.
+//
+// With a window, the oldest requests fade. Then every step is forgotten but those of this sequence,
+// those of a request that still counts, and those that lead to a saved state.
 pub fn Trie.record(edit self, steps: [Step], costs: [Cost], requests: Size = 1) fails Problem {
   claim never panics
   claim terminates
@@ -168,13 +174,15 @@ pub fn Trie.record(edit self, steps: [Step], costs: [Cost], requests: Size = 1) 
   claim if fails and costs.size == steps.size { fails :totals_too_large }
   claim if fails { identical(self, before) }
 
-  // Each step takes its cost, and no other step is recorded or changed.
+  // Each step takes its cost, and no other step is recorded or changed, unless it's forgotten.
   claim if succeeds {
     every at, cost in costs { @cost_at(steps[..at + 1]) == cost }
   }
 
   claim every other: List<Step> {
-    other.is_prefix_of(steps) or @cost_at(other) == before.cost_at(other)
+    other.is_prefix_of(steps)
+      or @cost_at(other) == before.cost_at(other)
+      or (@window() is not none and @cost_at(other) is none)
   }
 
   // Without a window, the requests are counted for this sequence alone, and none fades.
@@ -208,6 +216,8 @@ pub fn Trie.record(edit self, steps: [Step], costs: [Cost], requests: Size = 1) 
     @ledger.note_request(path)
   }
 
+  if @window_size is not none { @forget(end) }
+
   prove every other: List<Step> {
     other.is_prefix_of(steps) or @cost_at(other) == before.cost_at(other)
   } by {
@@ -224,7 +234,24 @@ fn Trie.fade(edit self, kept: Size) {
     faded = @recent.take_oldest(@recent.size - kept)
     @ledger.add_requests(faded.end, -faded.count)
     @tally.add(@paths, faded.end, -faded.count)
+    @loose_ends.add(faded.end)
   }
+}
+
+// Forgets each leaf that has no requests and no state, until none is left but `kept`.
+fn Trie.forget(edit self, kept: Node) {
+  while not @loose_ends.is_empty() {
+    node = @loose_ends.key_at(@loose_ends.size - 1)
+    @loose_ends.swap_remove(node)
+    if node == kept or not @paths.is_leaf(node) { continue }
+    if @tally.count(node) > 0 or @shelf.held.has(node) { continue }
+
+    @loose_ends.add(@paths.parent(node))
+    @paths.remove(node)
+    @ledger.forget(node)
+  }
+
+  @loose_ends.add(kept)
 }
 
 // Returns the costs of the longest beginning of `steps` that has been recorded.
@@ -383,6 +410,10 @@ pub fn Trie.offer(
   shortfall = @shelf.used + size - @shelf.budget
   proof shelf.unpinned_sizes_add_up(@shelf, @ledger.droppable_sizes())
   victims = @ledger.admit(node, size, pinned, shortfall) else return :not_worth_it(state)
+  if @window_size is not none {
+    for victim in victims { @loose_ends.add(victim.node) }
+  }
+
   dropped = hand_back(edit @shelf, @paths, victims)
   @shelf.put(node, state, size, pinned)
   :saved(dropped)
@@ -492,6 +523,7 @@ pub fn Trie.remove(edit self, beginning: [Step]) -> State? fails Problem {
   node = try @paths.find(beginning)
   if (try @shelf.held.get(node)).is_pinned { fail :pinned }
 
+  if @window_size is not none { @loose_ends.add(node) }
   @ledger.drop(node)
   @shelf.remove(node)
 }

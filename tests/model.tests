@@ -32,9 +32,27 @@ fn Model.recount(edit self) {
   }
 }
 
+fn Model.forget(edit self, just_recorded: [u8]) {
+  var needed = @saved.map(one => one.beginning) + [copy just_recorded]
+  for steps, count in @requests {
+    if count > 0 { needed.push(steps) }
+  }
+
+  @costs.retain((beginning, _) => needed.any(steps => steps.starts_with(beginning)))
+  @last_requests.retain((beginning, _) => needed.any(steps => steps.starts_with(beginning)))
+}
+
+// The costs of the longest beginning that's recorded.
+fn Model.known_costs(self, steps: [u8]) -> List<Cost> {
+  var costs = List<Cost>()
+  for done in 1..=steps.size { costs.push(@costs.get(steps[..done]) else break) }
+  costs
+}
+
 fn Model.total_work(self, saved: [Saved]) -> i128 {
   var total = i128(0)
   for steps, count in @requests {
+    if count == 0 { continue }
     done = deepest(saved, steps)?.beginning.size else 0
     for end in done + 1..=steps.size { total += i128(count) * @costs[steps[..end]] }
   }
@@ -132,6 +150,8 @@ fn Pair.record(edit self, steps: [u8], costs: [Cost], requests: Size) {
     if @model.window is not none and requests > 0 {
       for done in 0..=steps.size { @model.last_requests[steps[..done]] = @model.recordings.size }
     }
+
+    if @model.window is not none { @model.forget(steps) }
   }
 
   recorded = @model.costs.count((beginning, _) => steps.starts_with(beginning))
@@ -186,8 +206,8 @@ fn Pair.expect_agreement(self) {
     expect resume.state == expected?.state
     expect resume.done == (expected?.beginning.size else 0)
       and resume.remaining == steps[resume.done..]
-    expect @trie.known_costs(steps)
-      == List.filled_by(steps.size, at => @model.costs[steps[..at + 1]])
+    expect @trie.known_costs(steps) == @model.known_costs(steps)
+    expect @trie.request_count(steps) == @model.request_count(steps)
   }
 }
 

@@ -33,6 +33,8 @@ test "a state is pushed out as its requests fade" {
   expect rework(trie, "ab") == 12
   expect dropped_for(edit trie, "c", 10) == ["ab"]
   expect trie.known_costs("ab") == [5, 7]
+  trie.record("c", [20])
+  expect trie.known_costs("ab") == [] and trie.step_count() == 1
 }
 
 test "part of a batch may count, and a state stays when all of its requests have faded" {
@@ -115,4 +117,55 @@ test "a request that comes while a state is pinned is remembered" {
   record(edit trie, "a")
   trie.unpin("a")
   expect run(edit trie, "c") == ["b"]
+}
+
+test "a slow run records its forgotten steps with no requests, and offers again" {
+  var trie = Letters.new(10, window: 1)
+  trie.record("abc", [1, 2, 3])
+  expect trie.offer("ab", "ab", 1, pinned: true) == :saved([])
+  record(edit trie, "d")
+  expect trie.known_costs("abc") == [1, 2] and trie.step_count() == 3
+  expect trie.offer("abc", "abc", 1) == :not_recorded("abc")
+  trie.record("abc", [1, 2, 3], requests: 0)
+  expect trie.offer("abc", "abc", 1) == :saved([])
+  expect trie.request_count("d") == 1 and trie.request_count("a") == 0 and trie.step_count() == 4
+}
+
+test "only a recording forgets, even if it has no requests" {
+  var trie = Letters.new(10, window: 1)
+  _ = run(edit trie, "a")
+  record(edit trie, "b")
+  _ = trie.remove("a")
+  expect dropped_for(edit trie, "a") == []
+  _ = trie.remove("a")
+  record(edit trie, "b", requests: 0)
+  expect trie.offer("a", "a", 1) == :not_recorded("a")
+}
+
+test "the limit on costs is checked before anything is forgotten" {
+  var trie = Letters.new(10, window: 1)
+  trie.record("a", [Int.max_value()])
+  expect trie.record("b", [1]) fails :totals_too_large
+  expect trie.request_count("a") == 1
+  trie.record("b", [0])
+  trie.record("c", [Int.max_value()])
+  expect trie.step_count() == 1
+}
+
+test "a recording that fails forgets nothing" {
+  var trie = Letters.new(10, window: 1)
+  record(edit trie, "a", requests: 0)
+  expect trie.record("b", []) fails :costs_mismatch
+  expect trie.record("b", [Int.max_value()]) fails :totals_too_large
+  expect trie.known_costs("a") == [5]
+  record(edit trie, "", requests: 0)
+  expect trie.step_count() == 0
+}
+
+test "a step that was forgotten has no last request" {
+  var trie = Letters.new(1, window: 1)
+  _ = run(edit trie, "a")
+  for steps in ["b", "c"] { record(edit trie, steps) }
+  record(edit trie, "b", requests: 0)
+  expect trie.offer("b", "b", 1) == :not_worth_it("b")
 }

@@ -85,6 +85,12 @@ pub spec fn History.with_child(self, parent: Int) -> History {
   History { places: @places + [Place { parent }] }
 }
 
+pub spec fn History.with_leaf(self, node: Int, parent: Int) -> History {
+  require @has(node), @has(parent)
+
+  History { places: @places.with_item_at(node, Place { parent }) }
+}
+
 pub spec fn History.with_saved(self, node: Int, is_saved: Bool) -> History {
   require @has(node)
 

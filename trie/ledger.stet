@@ -190,12 +190,23 @@ fn Ledger.open_accounts(edit self, path: [Node]) -> Node {
       @history = proof_only(@history.with_child(end))
       proof rework.requests_add_demand(smaller, @history, root, 0)
       proof rework.redo_costs_are_kept(smaller, @history)
+    } else if @accounts[node].parent != end {
+      @reset(node, end)
     }
 
     end = node
   }
 
   end
+}
+
+// Forgets a leaf that has no state and no requests. Its account waits, blank, beneath the root.
+pub fn Ledger.forget(edit self, leaf: Node) { @reset(leaf, root) }
+
+fn Ledger.reset(edit self, leaf: Node, parent: Node) {
+  @total_cost -= @accounts[leaf].cost
+  @accounts[leaf] = Account { parent }
+  @history = proof_only(@history.with_leaf(leaf, parent))
 }
 
 // Saves a state at a node that has none, and then drops the state of least worth, again and again,
