@@ -210,7 +210,7 @@ pub fn Trie.record(edit self, steps: [Step], costs: [Cost], requests: Size = 1) 
   proof known_costs_are_replaced(before, @paths, steps, path, known)
   end = path.last() else root
   @ledger.record(path, costs, counted)
-  @tally.add(@paths, end, counted)
+  @tally.add(path, counted)
   if @window_size is not none and counted > 0 {
     @recent.push(end, counted)
     @ledger.note_request(path)
@@ -233,7 +233,7 @@ fn Trie.fade(edit self, kept: Size) {
   while @recent.size > kept {
     faded = @recent.take_oldest(@recent.size - kept)
     @ledger.add_requests(faded.end, -faded.count)
-    @tally.add(@paths, faded.end, -faded.count)
+    @tally.add(@paths.path_to(faded.end), -faded.count)
     @loose_ends.add(faded.end)
   }
 }

@@ -23,8 +23,6 @@ type Account {
   redo_cost: Int? = none,
   // How many offers were weighed before the latest one here.
   arrival: u64 = 0,
-  // The number of the latest batch of requests at or beneath this node, or 0 if none was noted.
-  last_request: u64 = 0,
   // The children with a saved state at or beneath them, so that a search for those skips the rest.
   branches: List<Node> = [],
   // Where this node is among its parent's branches, while it's one of them.
@@ -49,6 +47,9 @@ pub type Ledger {
   // These only break ties, so after 2^64 they start again, and don't stop the program.
   arrivals: u64 = 0,
   batches: u64 = 0,
+  // The number of the latest batch of requests at or beneath each node, or 0 if none was noted.
+  // It's kept out of the accounts, so that it takes no room without a window.
+  last_requests: List<u64> = [],
   pub readonly history: ProofOnly<History>,
 }
   claim @accounts.size == @history.places.size
@@ -167,7 +168,8 @@ fn Ledger.set_last_request(edit self, node: Node) {
   proved require @is_sound() and @history.has(node)
   claim @is_sound() and @ranking.same_members(old @ranking)
 
-  @accounts[node].last_request = @batches
+  @last_requests.grow_to(@accounts.size, 0)
+  @last_requests[node] = @batches
   @ranking.set_last_request(node, @batches)
 }
 
@@ -206,6 +208,7 @@ pub fn Ledger.forget(edit self, leaf: Node) { @reset(leaf, root) }
 fn Ledger.reset(edit self, leaf: Node, parent: Node) {
   @total_cost -= @accounts[leaf].cost
   @accounts[leaf] = Account { parent }
+  if leaf < @last_requests.size { @last_requests[leaf] = 0 }
   @history = proof_only(@history.with_leaf(leaf, parent))
 }
 
@@ -339,7 +342,7 @@ pub fn Ledger.rank(edit self, node: Node, size: Size) {
     node,
     rework: account.rework(),
     size,
-    last_request: account.last_request,
+    last_request: if node < @last_requests.size { @last_requests[node] } else { 0 },
     arrival: account.arrival,
   })
 }

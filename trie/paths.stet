@@ -39,7 +39,7 @@ pub fn Paths.parent(self, node: Node) -> Node {
   @edges.key(node - 1).parent
 }
 
-pub fn Paths.child(self, parent: Node, step: Step) -> Node? {
+pub inline fn Paths.child(self, parent: Node, step: Step) -> Node? {
   edge = Edge { parent, step: try @steps.find(step) }
   (try @edges.find(edge)) + 1
 }
@@ -99,6 +99,20 @@ pub fn Paths.find(self, beginning: [Step]) -> Node? {
   }
 
   node
+}
+
+// Returns the nodes on the way down from the root, which is left out, to `end`.
+pub fn Paths.path_to(self, end: Node) -> List<Node> {
+  proved require @has(end)
+
+  var path = List<Node>(), node = end
+  while node != root {
+    path.push(node)
+    node = @parent(node)
+  }
+
+  path.reverse()
+  path
 }
 
 // Returns the beginning that a node stands for.

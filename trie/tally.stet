@@ -1,6 +1,6 @@
 // Counts the requests at or beneath each node, wherever they resume.
 
-import ./paths { Node, Paths, root }
+import ./paths { Node, root }
 
 pub type Tally { counts: List<Int> = [] }
 
@@ -11,13 +11,13 @@ pub fn Tally.count(self, node: Node) -> Int {
   if node < @counts.size { @counts[node] } else { 0 }
 }
 
-// Changes the count of each node from the end of a sequence up to the root.
-pub fn Tally.add<Step: Key + Copy + Owned>(edit self, shape: Paths<Step>, end: Node, change: Int) {
-  @counts.grow_to(shape.node_limit(), 0)
-  var node = end
-  loop {
-    @counts[node] += change
-    if node == root { return }
-    node = shape.parent(node)
-  }
+// Changes the count of the root, and of each node of a path from there.
+pub fn Tally.add(edit self, path: [Node], change: Int) {
+  @add_at(root, change)
+  for node in path { @add_at(node, change) }
+}
+
+fn Tally.add_at(edit self, node: Node, change: Int) {
+  if node >= @counts.size { @counts.grow_to(node + 1, 0) }
+  @counts[node] += change
 }
