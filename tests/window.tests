@@ -1,6 +1,6 @@
 // Tests a trie that has a window. Each letter of a word is a step.
 
-import checkpoints { Cost, Trie }
+import checkpoints { Cost, Trie, Window }
 
 type Letters = Trie<u8, Text>
 
@@ -168,4 +168,33 @@ test "a step that was forgotten has no last request" {
   for steps in ["b", "c"] { record(edit trie, steps) }
   record(edit trie, "b", requests: 0)
   expect trie.offer("b", "b", 1) == :not_worth_it("b")
+}
+
+// Edits 30 photos in turn, with 30 reruns each that differ in their last step. There's room for
+// three states. It returns the cost of all the steps that had to be run.
+fn work_for_photos(window: Window?) -> Int {
+  var trie = Trie<Int, Int>.new(3, window), work = 0
+  costs: List<Cost> = [10, 100, 1]
+  for photo in 0..30 {
+    for rerun in 0..30 {
+      steps: List<Int> = [photo, 0, rerun]
+      trie.record(steps, costs)
+      for at in trie.lookup(steps).done..steps.size {
+        work += costs[at]
+        _ = trie.offer(steps[..at + 1], at, 1)
+      }
+    }
+  }
+
+  work
+}
+
+test "with a window no longer than one photo's reruns, finished photos give up their space" {
+  expect work_for_photos(each(5, 10, 30)) == 10_790
+  expect work_for_photos(100) == 61_170 and work_for_photos(none) == 90_870
+}
+
+// Each request then resumes from its own last state, so the shared steps seem to spare nothing.
+test "a window can be too short, if the budget holds a state for each of its requests" {
+  expect work_for_photos(3) == 99_780
 }
