@@ -31,6 +31,11 @@ fn main() {
   trie.unpin(steps)
   _ = trie.remove(steps)
   Console.print("{trie.used()} of {trie.budget()} used")
+
+  var fading = Trie<Filter, Image>.new(100, window: 2)
+  fading.record(steps, [4, 30])
+  fading.record(steps[1..], [30], requests: 3)
+  Console.print("{fading.request_count([])} of {fading.window() else 0} count, in {fading.step_count()} step")
 }
 END
 
@@ -39,6 +44,7 @@ dropped [1] after 1
 1 saved, sparing 34
 2 done, costing [4, 30]
 0 of 100 used
+2 of 2 count, in 1 step
 END
 
 stet release
