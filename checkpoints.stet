@@ -9,6 +9,7 @@
 pub module
 
 import ./trie/contest { Contest }
+import ./trie/counted { Counted, in_a_row }
 import ./trie/ledger { Ledger }
 import ./trie/paths { Node, Paths, root }
 import ./trie/ranking { Candidate }
@@ -75,23 +76,47 @@ pub type Trie<Step: Key + Copy + Owned, State: Owned> {
   // The nodes that may not be needed any more, so that forgetting doesn't have to search for them.
   // It's empty too if there's no window.
   loose_ends: Set<Node> = Set(),
+  last_recorded: Node = root,  // Where the latest sequence ends.
+  counted: ProofOnly<Counted<Step>> = proof_only(Counted { requests: [] }),
 }
-  claim every node, _ in @shelf.held { node < @paths.node_limit() }
+  claim every node, _ in @shelf.held { @paths.has(node) }
   // The ledger has the same nodes and the same saved states, and all that it keeps is up to date.
-  claim @ledger.history.places.size == @paths.node_limit()
-  claim every node in 0..@paths.node_limit() {
+  claim every node: Node {
     @ledger.history.parent(node) == @paths.parent_of(node)
+      and if @paths.has(node) { @ledger.history.has(node) } else { @ledger.history.cost(node) == 0 }
   }
   claim every node: Node { @ledger.history.is_saved(node) == @shelf.held.has(node) }
   claim @ledger.is_sound()
   // Just the unpinned states are in line to be dropped.
   claim every node: Node { @ledger.ranking.size_of(node) == @shelf.droppable_size(node) }
+  // Worths and counts come from just the requests that count, whose steps are all recorded.
+  claim @counted.is_recorded_in(@paths)
+  claim @ledger.history.total_requests() == @counted.requests.size
+  claim every node: Node {
+    @ledger.history.requests(node) == @counted.ending_at(@paths, node)
+  }
+  claim every node: Node { @tally.count(node) == @counted.through(@paths, node) }
+  claim if @window_size is some(window) {
+    @recent.size <= window and are_queued(@counted, @recent, @paths)
+  }
+  // A leaf that nothing needs is among the loose ends, so the next recording will forget it.
+  claim @paths.has(@last_recorded)
+  claim every node: Node {
+    if @window_size is not none and @paths.is_leaf(node) {
+      node == @last_recorded
+        or @tally.count(node) > 0
+        or @shelf.held.has(node)
+        or @loose_ends.has(node)
+    }
+  }
   claim every method {
     @budget() == (old self).budget() and @window() == (old self).window()
   }
   // Only recording changes the sequences, their costs or their counts.
-  claim every method except [record, fade, forget] {
-    identical(@paths, old @paths) and @ledger.history.differs_only_in_states(old @ledger.history)
+  claim every pub method except [record] {
+    identical(@paths, old @paths)
+      and @counted == old @counted
+      and @ledger.history.differs_only_in_states(old @ledger.history)
   }
   // A pinned state stays as it is until it's unpinned.
   claim every pub method except [unpin] {
@@ -107,6 +132,7 @@ pub fn Trie.new(budget: Size, window: Window? = none) -> Trie<Step, State> {
   claim terminates
 
   claim result.budget() == budget and result.used() == 0 and result.window() == window
+  claim result.counted.requests.size == 0 and result.step_count() == 0
   claim every beginning: List<Step> {
     result.held_at(beginning) is none
       and result.requests_for(beginning) == 0
@@ -153,6 +179,10 @@ pub fn Trie.request_count(self, beginning: [Step]) -> Int {
   claim never panics
   claim terminates
 
+  claim result == @counted.beneath(beginning) by {
+    counted.counts_are_found(@counted, @paths, beginning)
+  }
+
   @tally.count(@paths.find(beginning) else return 0)
 }
 
@@ -169,8 +199,9 @@ pub fn Trie.record(edit self, steps: [Step], costs: [Cost], requests: Size = 1) 
   spec added_cost = costs.sum() - before.known_costs(steps).sum()
 
   claim (fails :costs_mismatch) == (costs.size != steps.size)
+  spec added_requests = if before.window() is none { requests } else { 0 }
   claim succeeds
-    == (costs.size == steps.size and before.ledger.history.has_room_for(added_cost, requests))
+    == (costs.size == steps.size and before.ledger.history.has_room_for(added_cost, added_requests))
   claim if fails and costs.size == steps.size { fails :totals_too_large }
   claim if fails { identical(self, before) }
 
@@ -185,11 +216,30 @@ pub fn Trie.record(edit self, steps: [Step], costs: [Cost], requests: Size = 1) 
       or (@window() is not none and @cost_at(other) is none)
   }
 
+  // With a window, just the steps that are needed are left.
+  claim if succeeds and @window() is not none {
+    every other: List<Step> { (@cost_at(other) is not none) == @needs(other, steps) }
+  }
+
+  // The new requests come after the old, and with a window just the latest of them all count.
+  spec all = before.counted.then(in_a_row(steps, requests))
+  claim if succeeds {
+    @counted == if @window() is some(window) { all.latest(window) } else { all }
+  }
+
+  claim every other: List<Step> { @requests_for(other) == @counted.exactly(other) } by {
+    counted.counts_are_found(@counted, @paths, other)
+  }
+
   // Without a window, the requests are counted for this sequence alone, and none fades.
   claim every other: List<Step> {
     @window() is not none
       or @requests_for(other)
         == before.requests_for(other) + if succeeds and other == steps { requests } else { 0 }
+  } by {
+    counted.counts_are_found(before.counted, before.paths, other)
+    counted.counts_are_found(@counted, @paths, other)
+    counted.row_adds_to(before.counted, all, steps, requests, other)
   }
 
   claim every other: List<Step> { @holds_the_same(before, other) }
@@ -198,60 +248,142 @@ pub fn Trie.record(edit self, steps: [Step], costs: [Cost], requests: Size = 1) 
   known = @known_costs(steps)
   if not @ledger.can_count(known, costs, requests) { fail :totals_too_large }
 
-  // The old requests fade first, so that there are never more than the window holds.
-  counted: Size = min(requests, @window_size else requests)
-  if @window_size is some(window) { @fade(window - counted) }
+  path = @add_steps(steps, costs)
+  if @window_size is some(window) {
+    // The old requests fade first, so that there are never more than the window holds.
+    count = min(requests, window)
+    @fade(window - count)
+    @add_requests(path, count)
+    @forget()
+    prove every other: List<Step> { (@cost_at(other) is not none) == @needs(other, steps) } by {
+      just_the_needed_are_left(self, other)
+    }
+  } else {
+    @add_requests(path, requests)
+  }
+}
 
-  path = @paths.add(steps)
-  prove every done in 0..=steps.size {
-    @paths.node_of(steps[..done]) is some(node) and node == paths.end_of(path, done)
+// Adds a sequence and sets its costs. It returns the node that each step leads to.
+fn Trie.add_steps(edit self, steps: [Step], costs: [Cost]) -> List<Node> {
+  spec before = old self
+
+  proved require costs.size == steps.size
+  proved require @ledger.history.has_room_for(costs.sum() - @known_costs(steps).sum(), 0)
+  claim @paths.leads_along(steps, result) and @paths.beginning_of(@last_recorded) == steps
+  claim @last_recorded == paths.end_of(result, result.size)
+  claim @counted == before.counted and identical(@shelf, before.shelf)
+  claim every at, cost in costs { @cost_at(steps[..at + 1]) == cost } by {
+    paths.nodes_stand_for(@paths, steps[..at + 1])
   }
 
-  proof known_costs_are_replaced(before, @paths, steps, path, known)
-  end = path.last() else root
-  @ledger.record(path, costs, counted)
-  @tally.add(path, counted)
-  if @window_size is not none and counted > 0 {
-    @recent.push(end, counted)
-    @ledger.note_request(path)
-  }
-
-  if @window_size is not none { @forget(end) }
-
-  prove every other: List<Step> {
-    other.is_prefix_of(steps) or @cost_at(other) == before.cost_at(other)
+  claim every other: List<Step> {
+    (other.is_prefix_of(steps) or @cost_at(other) == before.cost_at(other))
+      and @holds_the_same(before, other)
   } by {
     paths.nodes_are_kept(before.paths, @paths, other)
-    if @paths.node_of(other) is some(node) and path.find(node) is some(at) {
-      paths.one_beginning_each(@paths, other, steps[..at + 1])
-    }
+  }
+
+  path = @paths.add(steps)
+  proof known_costs_are_replaced(before, @paths, steps, path, before.known_costs(steps))
+  proof path_can_be_added(before, @paths, steps, path)
+  proof counted.new_nodes_have_none(@counted, before.paths, @paths)
+  proof paths.leaves_stay_or_end(before.paths, @paths, steps, path)
+  @ledger.record(path, costs)
+  if @window_size is not none { @loose_ends.add(@last_recorded) }
+  @last_recorded = path.last() else root
+  path
+}
+
+// Counts requests for the sequence that was just added, which has this path.
+fn Trie.add_requests(edit self, path: [Node], count: Size) {
+  spec steps = (old @paths).beginning_of(old @last_recorded)
+
+  proved require @paths.leads_along(steps, path) and @last_recorded == paths.end_of(path, path.size)
+  proved require @counted.requests.size + count <= Int(@window_size else Int.max_value())
+  claim @counted == (old @counted).then(in_a_row(steps, count)) and @has_the_steps_of(old self)
+
+  if count == 0 { return }
+  @counted = proof_only(@counted.then(in_a_row(steps, count)))
+  proof counted.row_adds_along(old @counted, @counted, @paths, steps, path, count)
+  @ledger.add_requests(@last_recorded, count)
+  @tally.add(path, count)
+  if @window_size is not none {
+    @recent.push(@last_recorded, count)
+    @ledger.note_request(path)
   }
 }
 
 // Lets the oldest requests fade, until at most `kept` count.
 fn Trie.fade(edit self, kept: Size) {
+  proved require @window_size is not none
+  claim @counted == (old @counted).latest(kept) and @has_the_steps_of(old self)
+
   while @recent.size > kept {
-    faded = @recent.take_oldest(@recent.size - kept)
-    @ledger.add_requests(faded.end, -faded.count)
-    @tally.add(@paths.path_to(faded.end), -faded.count)
-    @loose_ends.add(faded.end)
+    decreases @recent.size
+    invariant @window_size == old @window_size and @has_the_steps_of(old self)
+    invariant @counted == (old @counted).latest(@recent.size)
+    invariant @recent.size >= min(kept, old @recent.size)
+
+    @fade_oldest(@recent.size - kept)
   }
 }
 
-// Forgets each leaf that has no requests and no state, until none is left but `kept`.
-fn Trie.forget(edit self, kept: Node) {
-  while not @loose_ends.is_empty() {
-    node = @loose_ends.key_at(@loose_ends.size - 1)
-    @loose_ends.swap_remove(node)
-    if node == kept or not @paths.is_leaf(node) { continue }
-    if @tally.count(node) > 0 or @shelf.held.has(node) { continue }
+// Lets the oldest batch fade, or just `most` of its requests.
+fn Trie.fade_oldest(edit self, most: Size) {
+  proved require @window_size is not none and 0 < most <= @recent.size
+  claim old @recent.size - most <= @recent.size < old @recent.size
+  claim @counted == (old @counted).latest(@recent.size) and @has_the_steps_of(old self)
 
-    @loose_ends.add(@paths.parent(node))
-    @paths.remove(node)
-    @ledger.forget(node)
+  faded = @recent.take_oldest(most)
+  prove (old @recent).ends()[0] == faded.end
+  path = @paths.path_to(faded.end)
+  spec steps = @paths.beginning_of(faded.end)
+  @counted = proof_only(@counted.latest(@recent.size))
+  prove old @counted == in_a_row(steps, faded.count).then(@counted)
+  proof counted.row_adds_along(@counted, old @counted, @paths, steps, path, faded.count)
+  proof paths.leaves_stay_or_end(@paths, @paths, steps, path)
+  prove paths.end_of(path, path.size) == faded.end by { paths.nodes_stand_for(@paths, steps) }
+  prove @ledger.history.requests(faded.end) == @counted.ending_at(@paths, faded.end) + faded.count
+  @ledger.add_requests(faded.end, -faded.count)
+  @tally.add(path, -faded.count)
+  @loose_ends.add(faded.end)
+}
+
+// Forgets every step that's no longer needed, from the leaves up.
+fn Trie.forget(edit self) {
+  claim @loose_ends.is_empty() and @only_forgot(old self)
+  claim every other: List<Step> {
+    (@cost_at(other) is none or @cost_at(other) == (old self).cost_at(other))
+      and @holds_the_same(old self, other)
+  } by {
+    paths.nodes_are_kept(@paths, old @paths, other)
   }
 
-  @loose_ends.add(kept)
+  while not @loose_ends.is_empty() {
+    decreases (@paths.step_count(), @loose_ends.size)
+    invariant @only_forgot(old self) and @window_size == old @window_size
+
+    @settle(@loose_ends.key_at(@loose_ends.size - 1))
+  }
+}
+
+// Forgets a loose end if it's a leaf that nothing needs. Its parent is then a loose end.
+fn Trie.settle(edit self, node: Node) {
+  proved require @loose_ends.has(node)
+  claim @only_forgot(old self)
+  claim @step_count() < (old self).step_count()
+    or (@step_count() == (old self).step_count() and @loose_ends.size < old @loose_ends.size)
+
+  @loose_ends.swap_remove(node)
+  if node == @last_recorded or not @paths.is_leaf(node) { return }
+  if @tally.count(node) > 0 or @shelf.held.has(node) { return }
+
+  proof paths.leaves_have_no_children(@paths)
+  @loose_ends.add(@paths.parent(node))
+  @paths.remove(node)
+  proof counted.unused_node_can_go(@counted, @paths, old @paths, node)
+  proof counted.new_nodes_have_none(@counted, @paths, old @paths)
+  @ledger.reset(node, root)
 }
 
 // Returns the costs of the longest beginning of `steps` that has been recorded.
@@ -410,9 +542,7 @@ pub fn Trie.offer(
   shortfall = @shelf.used + size - @shelf.budget
   proof shelf.unpinned_sizes_add_up(@shelf, @ledger.droppable_sizes())
   victims = @ledger.admit(node, size, pinned, shortfall) else return :not_worth_it(state)
-  if @window_size is not none {
-    for victim in victims { @loose_ends.add(victim.node) }
-  }
+  if @window_size is not none { @loose_ends.extend(victims.map(victim => victim.node)) }
 
   dropped = hand_back(edit @shelf, @paths, victims)
   @shelf.put(node, state, size, pinned)
@@ -429,7 +559,7 @@ fn hand_back<Step: Key + Copy + Owned, State: Owned>(
 
   proved require ledger.are_distinct(victims)
   proved require every victim in victims {
-    victim.node < shape.node_limit() and before.droppable_size(victim.node) == victim.size
+    shape.has(victim.node) and before.droppable_size(victim.node) == victim.size
   }
 
   claim result.size == victims.size and states.budget == before.budget
@@ -605,9 +735,45 @@ spec fn Trie.requests_for(self, steps: [Step]) -> Int {
   @ledger.history.requests(node)
 }
 
+// Whether it's a beginning of the sequence just recorded, of a request that counts, or of one that
+// has a saved state.
+spec fn Trie.needs(self, beginning: [Step], recorded: [Step]) -> Bool {
+  beginning.is_prefix_of(recorded)
+    or (any request in @counted.requests { beginning.is_prefix_of(request) })
+    or any node, _ in @shelf.held { beginning.is_prefix_of(@paths.beginning_of(node)) }
+}
+
+// It has the same steps, costs and states, and the same sequence was recorded last.
+spec fn Trie.has_the_steps_of(self, before: Trie<Step, State>) -> Bool {
+  identical(@paths, before.paths) and @keeps_what_is_left(before)
+}
+
+spec fn Trie.only_forgot(self, before: Trie<Step, State>) -> Bool {
+  before.paths.grew_from(@paths) and @counted == before.counted and @keeps_what_is_left(before)
+}
+
+spec fn Trie.keeps_what_is_left(self, before: Trie<Step, State>) -> Bool {
+  identical(@shelf, before.shelf) and @last_recorded == before.last_recorded and every node: Node {
+    if @paths.has(node) {
+      @ledger.history.cost(node) == before.ledger.history.cost(node)
+    }
+  }
+}
+
+// Whether the queue has the node of each request that counts, in order.
+spec fn are_queued<Step: Key + Copy + Owned>(
+  all: Counted<Step>,
+  queue: Recent,
+  shape: Paths<Step>,
+) -> Bool {
+  queue.ends().size == all.requests.size and every at, end in queue.ends() {
+    shape.has(end) and shape.beginning_of(end) == all.requests[at]
+  }
+}
+
 // The contest that starts when a state is offered for a node.
 spec fn Trie.contest(self, node: Node, size: Size, is_pinned: Bool) -> Contest {
-  require node < @paths.node_limit()
+  require @paths.has(node)
 
   @ledger.contest(node, if is_pinned { 0 } else { size }, @used() + size - @budget())
 }
@@ -631,14 +797,14 @@ proof fn known_costs_are_replaced<Step: Key + Copy + Owned, State: Owned>(
   path: [Node],
   known: [Cost],
 ) {
-  require grown.grew_from(before.paths), grown.added(before.paths, steps, path)
+  require grown.added(before.paths, steps, path)
   require before.are_known_costs(steps, known)
   claim path.sum(node => before.ledger.history.cost(node)) == known.sum()
 
   prove every at, node in path {
     before.ledger.history.cost(node) == if at < known.size { known[at] } else { 0 }
   } by {
-    paths.path_is_followed(before.paths, grown, steps, path, at + 1)
+    paths.nodes_stand_for(grown, steps[..at + 1])
     paths.nodes_are_kept(before.paths, grown, steps[..at + 1])
     if at >= known.size {
       paths.stays_outside(before.paths, steps, known.size + 1, at + 1)
@@ -646,4 +812,63 @@ proof fn known_costs_are_replaced<Step: Key + Copy + Owned, State: Owned>(
   }
 
   prove path[..known.size].sum(node => before.ledger.history.cost(node)) == known.sum()
+}
+
+// A new node has a blank account, or none yet.
+proof fn path_can_be_added<Step: Key + Copy + Owned, State: Owned>(
+  before: Trie<Step, State>,
+  grown: Paths<Step>,
+  steps: [Step],
+  path: [Node],
+) {
+  require grown.added(before.paths, steps, path)
+  claim before.ledger.history.can_add(path)
+
+  paths.path_has_the_beginnings(grown, steps, path)
+  paths.leaves_have_no_children(before.paths)
+  prove every node in path {
+    before.paths.has(node) or before.ledger.history.is_spare(node)
+  }
+}
+
+// With no loose ends, a beginning is recorded just if it's needed.
+proof fn just_the_needed_are_left<Step: Key + Copy + Owned, State: Owned>(
+  trie: Trie<Step, State>,
+  beginning: [Step],
+) {
+  require trie.window_size is not none, trie.loose_ends.is_empty()
+
+  spec recorded = trie.paths.beginning_of(trie.last_recorded)
+  claim (trie.paths.node_of(beginning) is not none) == trie.needs(beginning, recorded)
+
+  counted.counts_are_found(trie.counted, trie.paths, beginning)
+  if trie.paths.node_of(beginning) is some(node) {
+    leads_to_a_needed_leaf(trie, node, beginning)
+  } else {
+    prove every node: Node {
+      not (trie.paths.has(node) and beginning.is_prefix_of(trie.paths.beginning_of(node)))
+    } by {
+      paths.nodes_stand_for(trie.paths, trie.paths.beginning_of(node))
+      paths.beginnings_are_added(trie.paths, beginning, trie.paths.beginning_of(node))
+    }
+  }
+}
+
+proof fn leads_to_a_needed_leaf<Step: Key + Copy + Owned, State: Owned>(
+  trie: Trie<Step, State>,
+  node: Node,
+  beginning: [Step],
+) {
+  require trie.window_size is not none, trie.loose_ends.is_empty()
+  require trie.paths.has(node), beginning.is_prefix_of(trie.paths.beginning_of(node))
+  decreases trie.paths.depth_limit() - trie.paths.beginning_of(node).size
+  claim trie.needs(beginning, trie.paths.beginning_of(trie.last_recorded))
+
+  if trie.paths.is_leaf(node) {
+    unfold trie.counted.through(trie.paths, node)
+  } else if node != root {
+    child = trie.paths.some_child(node)
+    paths.parents_come_first(trie.paths, child)
+    leads_to_a_needed_leaf(trie, child, beginning)
+  }
 }

@@ -6,14 +6,19 @@ import ./paths { end_of, root }
 // What's known about one beginning.
 pub spec data Place {
   parent: Int,
+  depth: Int = 0,     // The number of its steps.
   cost: Int = 0,      // The cost of its last step.
   requests: Int = 0,  // The requests for exactly this sequence.
   is_saved: Bool = false,
-} where parent >= 0 and cost >= 0 and requests >= 0
+} where parent >= 0 and depth >= 0 and cost >= 0 and requests >= 0
 
-// Has a Place for each node.
+// Has a Place for each node. One that isn't in use is blank, and just beneath the root.
 pub spec type History { pub readonly places: List<Place> }
-  claim @places.size > 0 and every node in 1..@places.size { @places[node].parent < node }
+  claim @places.size > 0 and @places[root].depth == 0 and @places[root].parent == root
+  claim every node in 1..@places.size {
+    parent = @places[node].parent
+    parent < @places.size and @places[parent].depth + 1 == @places[node].depth
+  }
 
 pub spec fn History.new() -> History { History { places: [Place { parent: root }] } }
 
@@ -43,6 +48,18 @@ pub spec fn History.parent(self, node: Int) -> Int {
   if @has(node) { @places[node].parent } else { root }
 }
 
+pub spec fn History.depth(self, node: Int) -> Int {
+  if @has(node) { @places[node].depth } else { 0 }
+}
+
+// Whether a node has no children, no requests and no state, so that nothing depends on it.
+pub spec fn History.is_spare(self, node: Int) -> Bool {
+  node > root
+    and @requests(node) == 0
+    and not @is_saved(node)
+    and every other in 1..@places.size { @parent(other) != node }
+}
+
 // Whether these are the nodes on the way down from the root, which is left out.
 pub spec fn History.is_path(self, path: [Int]) -> Bool {
   every at, node in path {
@@ -50,25 +67,20 @@ pub spec fn History.is_path(self, path: [Int]) -> Bool {
   }
 }
 
-// The same, but it may end with new nodes, which take the next numbers.
+// The same, but some of them may not be in use yet.
 pub spec fn History.can_add(self, path: [Int]) -> Bool {
-  every at, node in path {
-    if @has(node) {
-      node != root and @parent(node) == end_of(path, at)
-    } else {
-      node == max(@places.size, end_of(path, at) + 1)
-    }
+  path.all_distinct(node => node) and every at, node in path {
+    (node != root and @has(node) and @parent(node) == end_of(path, at))
+      or (@is_spare(node) and @cost(node) == 0)
   }
 }
 
-// It has the nodes that it had before and those of a path, and the same states are saved.
+// It has the nodes of a path, the others are where they were, and the same states are saved.
 pub spec fn History.added(self, before: History, path: [Int]) -> Bool {
-  @is_path(path)
-    and @places.size == max(before.places.size, end_of(path, path.size) + 1)
-    and every node in 0..@places.size {
-      @is_saved(node) == before.is_saved(node)
-        and (not before.has(node) or @parent(node) == before.parent(node))
-    }
+  @is_path(path) and @places.size >= before.places.size and every node in 0..@places.size {
+    @is_saved(node) == before.is_saved(node)
+      and (path.has(node) or @parent(node) == before.parent(node))
+  }
 }
 
 pub spec fn History.has_the_numbers_of(self, before: History) -> Bool {
@@ -79,16 +91,15 @@ pub spec fn History.has_the_numbers_of(self, before: History) -> Bool {
     }
 }
 
-pub spec fn History.with_child(self, parent: Int) -> History {
-  require @has(parent)
-
-  History { places: @places + [Place { parent }] }
+pub spec fn History.with_blank(self) -> History {
+  History { places: @places + [Place { parent: root, depth: 1 }] }
 }
 
+// A spare node is made blank, and put beneath a parent.
 pub spec fn History.with_leaf(self, node: Int, parent: Int) -> History {
-  require @has(node), @has(parent)
+  require @has(node), @is_spare(node), @has(parent), parent != node
 
-  History { places: @places.with_item_at(node, Place { parent }) }
+  History { places: @places.with_item_at(node, Place { parent, depth: @depth(parent) + 1 }) }
 }
 
 pub spec fn History.with_saved(self, node: Int, is_saved: Bool) -> History {
@@ -136,9 +147,7 @@ pub spec fn History.differs_only_in_states(self, other: History) -> Bool {
 pub proof fn path_descends(history: History, path: [Int]) {
   require history.is_path(path)
   decreases path.size
-  claim every j in 0..path.size {
-    every i in 0..j { path[i] < path[j] }
-  }
+  claim every at, node in path { history.depth(node) == at + 1 }
 
   if path.size > 0 { path_descends(history, path[..path.size - 1]) }
 }

@@ -119,25 +119,21 @@ pub fn Ledger.can_count(self, replaced: [Cost], costs: [Cost], requests: Size) -
   @total_cost + added <= Int.max_value() and @total_requests.checked_add(requests) is not none
 }
 
-// Sets the costs along a path from the root, and counts requests that end where it does. The path
-// leaves out the root, and may end with nodes that are new to the ledger.
-pub fn Ledger.record(edit self, path: [Node], costs: [Cost], requests: Size) {
+// Sets the costs along a path from the root. The path leaves out the root, and may end with nodes
+// that are new to the ledger, or that it had forgotten.
+pub fn Ledger.record(edit self, path: [Node], costs: [Cost]) {
   proved require @is_sound() and @history.can_add(path) and path.size == costs.size
   spec before = old @history
-  proved require before.has_room_for(costs.sum() - path.sum(node => before.cost(node)), requests)
+  proved require before.has_room_for(costs.sum() - path.sum(node => before.cost(node)), 0)
   claim @is_sound() and @ranking.same_members(old @ranking)
-  claim @history.added(before, path)
+  claim @history.added(before, path) and @history.total_requests() == before.total_requests()
   claim every at, node in path { @history.cost(node) == costs[at] }
   claim every node: Node { path.has(node) or @history.cost(node) == before.cost(node) }
-  claim every node: Node {
-    @history.requests(node)
-      == before.requests(node) + if node == end_of(path, path.size) { requests } else { 0 }
-  }
+  claim every node: Node { @history.requests(node) == before.requests(node) }
 
-  end = @open_accounts(path)
+  @open_accounts(path)
   prove path.sum(node => @history.cost(node)) == path.sum(node => before.cost(node))
   @set_costs(path, costs)
-  @add_requests(end, requests)
 }
 
 // Changes the number of requests that end at a node. The change is negative when they fade.
@@ -173,43 +169,62 @@ fn Ledger.set_last_request(edit self, node: Node) {
   @ranking.set_last_request(node, @batches)
 }
 
-// Gives an account to each node of a path that's new, and returns the node that the path ends at.
-fn Ledger.open_accounts(edit self, path: [Node]) -> Node {
+// Gives an account to each node of a path that's new.
+fn Ledger.open_accounts(edit self, path: [Node]) {
   proved require @is_sound() and @history.can_add(path)
   spec before = old @history
   claim @is_sound() and identical(@ranking, old @ranking)
-  claim result == end_of(path, path.size) and @history.added(before, path)
+  claim @history.added(before, path)
   claim @history.has_the_numbers_of(before)
 
   var end = root
   for at, node in path {
     invariant end == end_of(path, at) and @history.added(before, path[..at])
     invariant @is_sound() and @history.has_the_numbers_of(before)
+    invariant @history.can_add(path) and @history.has(end)
 
-    if node == @accounts.size {
-      @accounts.push(Account { parent: end })
-      spec smaller = @history
-      @history = proof_only(@history.with_child(end))
-      proof rework.requests_add_demand(smaller, @history, root, 0)
-      proof rework.redo_costs_are_kept(smaller, @history)
-    } else if @accounts[node].parent != end {
-      @reset(node, end)
-    }
-
+    if node >= @accounts.size { @add_blanks(node) }
+    if @accounts[node].parent != end { @reset(node, end) }
     end = node
   }
-
-  end
 }
 
-// Forgets a leaf that has no state and no requests. Its account waits, blank, beneath the root.
-pub fn Ledger.forget(edit self, leaf: Node) { @reset(leaf, root) }
+// Adds blank accounts beneath the root, up to the one for `last`.
+fn Ledger.add_blanks(edit self, last: Node) {
+  proved require @is_sound()
+  claim @is_sound() and identical(@ranking, old @ranking) and @history.has(last)
+  claim @history.added(old @history, []) and @history.has_the_numbers_of(old @history)
 
-fn Ledger.reset(edit self, leaf: Node, parent: Node) {
+  while @accounts.size <= last {
+    invariant @is_sound()
+    invariant @history.added(old @history, []) and @history.has_the_numbers_of(old @history)
+
+    @accounts.push(Account { parent: root })
+    spec smaller = @history
+    @history = proof_only(@history.with_blank())
+    proof rework.requests_add_demand(smaller, @history, root, 0)
+    proof rework.redo_costs_are_kept(smaller, @history)
+  }
+}
+
+// Blanks the account of a leaf that has no state and no requests, and puts it beneath a parent.
+// That's the root for a node that's forgotten.
+pub fn Ledger.reset(edit self, leaf: Node, parent: Node) {
+  proved require @is_sound() and @history.has(leaf) and @history.is_spare(leaf)
+  proved require @history.has(parent) and parent != leaf
+  claim @is_sound() and identical(@ranking, old @ranking)
+  claim @history == (old @history).with_leaf(leaf, parent)
+
+  prove @accounts[leaf].branches.is_empty() by {
+    if @accounts[leaf].branches.first() is some(branch) { prove @history.parent(branch) == leaf }
+  }
+
+  prove not @is_branch(leaf)
   @total_cost -= @accounts[leaf].cost
   @accounts[leaf] = Account { parent }
   if leaf < @last_requests.size { @last_requests[leaf] = 0 }
   @history = proof_only(@history.with_leaf(leaf, parent))
+  proof rework.spare_node_changes_nothing(old @history, @history, leaf, parent)
 }
 
 // Saves a state at a node that has none, and then drops the state of least worth, again and again,
@@ -272,6 +287,7 @@ pub fn Ledger.admit(
 
     invariant took_out(old @ranking, @ranking, victims, node)
 
+    prove any other in left.sizes { other > 0 }
     victim = @ranking.first() else panic("the ranked states take up at least the shortfall")
     proof first_is_next(self, left, victim)
     @drop(victim.node)
@@ -408,7 +424,7 @@ fn Ledger.set_costs(edit self, path: [Node], costs: [Cost]) {
 
     invariant every other, account in @accounts {
       account.cost
-        == if other <= end_of(path, at) { @history.cost(other) } else { before.cost(other) }
+        == if @history.depth(other) <= at { @history.cost(other) } else { before.cost(other) }
     }
 
     invariant @total_cost
@@ -439,8 +455,9 @@ fn Ledger.cost_since_saved(self, end: Node) -> Int {
   proof rework.totals_are_bounds(@history)
   var node = end, total = 0
   while node != root and not @accounts[node].is_saved() {
-    decreases node
-    invariant total + rework.work(@history, node) == rework.work(@history, end)
+    decreases @history.depth(node)
+    invariant @history.has(node)
+      and total + rework.work(@history, node) == rework.work(@history, end)
 
     total += @accounts[node].cost
     node = @accounts[node].parent
@@ -457,7 +474,7 @@ fn Ledger.add_demand(edit self, start: Node, change: Int) {
   proof rework.totals_are_bounds(@history)
   var node = start
   loop {
-    decreases node
+    decreases @history.depth(node)
     invariant @history.has(node) and @lacks_demand(node, change)
 
     @accounts[node].demand += change
@@ -538,8 +555,10 @@ fn Ledger.link_branch(edit self, end: Node) {
 
   var node = end, is_linked = @accounts[end].leads_to_saved()
   while node != root and not is_linked {
-    decreases node
-    invariant 0 <= node <= end and (node == end or @accounts[node].leads_to_saved())
+    decreases @history.depth(node)
+    invariant @history.has(node)
+    invariant node == end
+      or (@history.depth(node) < @history.depth(end) and @accounts[node].leads_to_saved())
     invariant every other in 1..@accounts.size {
       @is_branch(other)
         == if other == node { is_linked } else { @accounts[other].leads_to_saved() or other == end }
@@ -549,7 +568,7 @@ fn Ledger.link_branch(edit self, end: Node) {
     is_linked = @accounts[parent].leads_to_saved()
     spec unlinked = self
     prove parent == root or @is_branch(parent) == is_linked or parent == end
-    prove parent < node <= end
+    prove @history.depth(parent) < @history.depth(node) <= @history.depth(end)
     @accounts[node].branch_at = @accounts[parent].branches.size
     @accounts[parent].branches.push(node)
     prove every other in 1..@accounts.size {
@@ -567,7 +586,7 @@ fn Ledger.unlink_branch(edit self, end: Node) {
 
   var node = end
   while node != root and not @accounts[node].leads_to_saved() {
-    decreases node
+    decreases @history.depth(node)
     invariant @history.has(node) and @branches_lead_to(node)
 
     parent = @accounts[node].parent

@@ -10,15 +10,39 @@ pub const root: Node = 0
 
 type Edge { parent: Node, step: Size }
 
+spec data Beginnings<Step: Key + Copy + Owned> { items: List<List<Step>> }
+
 pub type Paths<Step: Key + Copy + Owned> {
   // Each step is stored once, and an edge has its number.
   steps: Numbering<Step> = Numbering.new(),
   edges: Numbering<Edge> = Numbering.new(),  // The edge with number n leads to node n + 1.
   step_uses: List<Size> = [],                // How many edges have each step.
   child_counts: List<Size> = [0],
+  // What each node stands for.
+  beginnings: ProofOnly<Beginnings<Step>> = proof_only(Beginnings { items: [[]] }),
 }
+  claim @step_uses.size == @steps.limit() and @child_counts.size == @edges.limit() + 1
+  claim @beginnings.items.size == @child_counts.size and @beginnings.items[root].size == 0
+  claim every number: Size {
+    if @edges.get(number) is some(edge) {
+      @has(edge.parent)
+        and @steps.get(edge.step) is some(step)
+        and @beginning_of(number + 1) == @beginning_of(edge.parent) + [step]
+    }
+  }
+  claim every node, count in @child_counts {
+    count == @edges.key_list().count(edge => edge.parent == node)
+  }
+  claim every number, uses in @step_uses {
+    uses == @edges.key_list().count(edge => edge.step == number)
+  }
 
-pub fn Paths.new() -> Paths<Step> { Paths {} }
+pub fn Paths.new() -> Paths<Step> {
+  claim every node: Node { result.has(node) == (node == root) }
+  claim result.step_count() == 0
+
+  Paths {}
+}
 
 // Every node is below this.
 pub fn Paths.node_limit(self) -> Size { @child_counts.size }
@@ -35,6 +59,7 @@ pub fn Paths.is_leaf(self, node: Node) -> Bool {
 
 pub fn Paths.parent(self, node: Node) -> Node {
   proved require node != root and @has(node)
+  claim result == @parent_of(node) and @has(result)
 
   @edges.key(node - 1).parent
 }
@@ -46,13 +71,13 @@ pub inline fn Paths.child(self, parent: Node, step: Step) -> Node? {
 
 // Adds a sequence, and returns the node that each of its steps leads to.
 pub fn Paths.add(edit self, steps: [Step]) -> List<Node> {
-  claim @grew_from(old self) and @added(old self, steps, result)
+  claim @added(old self, steps, result)
 
   var path = List<Node>(), node = root
   for at, step in steps {
     // So far, it's as if just the first steps had been added.
-    invariant @grew_from(old self) and @added(old self, steps[..at], path)
-    invariant node == end_of(path, at) and node < @node_limit()
+    invariant @added(old self, steps[..at], path)
+    invariant node == end_of(path, at) and @has(node) and @beginning_of(node) == steps[..at]
 
     node = @child_or_add(node, step)
     path.push(node)
@@ -63,23 +88,40 @@ pub fn Paths.add(edit self, steps: [Step]) -> List<Node> {
 
 fn Paths.child_or_add(edit self, parent: Node, step: Step) -> Node {
   proved require @has(parent)
-  claim @child(parent, step) == result and @has(result) and @parent_of(result) == parent
-  claim @grew_from(old self) and @keeps_parents(old self)
+  claim result != root and @has(result) and @parent_of(result) == parent
+  claim @beginning_of(result) == @beginning_of(parent) + [step]
+  claim @grew_from(old self)
+  claim every node: Node { node == result or @has(node) == (old self).has(node) }
 
   if @child(parent, step) is some(node) { return node }
+  proof edges_are_in_range(self)
   number = @steps.find(step) else @steps.add(step)
   if number == @step_uses.size { @step_uses.push(0) }
+  prove @step_uses[number] == @edges.key_list().count(edge => edge.step == number) <= @edges.count()
   @step_uses[number] += 1
 
   node = @edges.add(Edge { parent, step: number }) + 1
   if node == @child_counts.size { @child_counts.push(0) }
+  prove every other, count in @child_counts {
+    count == (old @edges).key_list().count(edge => edge.parent == other)
+  }
+
+  prove @child_counts[parent] <= (old @edges).count()
   @child_counts[parent] += 1
+  @beginnings = proof_only(@beginnings.with_child(parent, step, node))
   node
 }
 
 // Removes a leaf, and its step too if no other edge has that.
 pub fn Paths.remove(edit self, leaf: Node) {
   proved require @is_leaf(leaf)
+  claim (old self).grew_from(self) and @step_count() == (old self).step_count() - 1
+  claim every node: Node { @has(node) == (node != leaf and (old self).has(node)) }
+  claim every node: Node {
+    if @is_leaf(node) {
+      (old self).is_leaf(node) or node == (old self).parent_of(leaf)
+    }
+  }
 
   edge = @edges.key(leaf - 1)
   @edges.remove(leaf - 1)
@@ -104,9 +146,20 @@ pub fn Paths.find(self, beginning: [Step]) -> Node? {
 // Returns the nodes on the way down from the root, which is left out, to `end`.
 pub fn Paths.path_to(self, end: Node) -> List<Node> {
   proved require @has(end)
+  claim @leads_along(@beginning_of(end), result)
 
   var path = List<Node>(), node = end
   while node != root {
+    decreases @beginning_of(node).size
+    invariant @has(node) and @beginning_of(node).is_prefix_of(@beginning_of(end))
+    invariant path.size + @beginning_of(node).size == @beginning_of(end).size
+    invariant every at, other in path {
+      other != root
+        and @has(other)
+        and @beginning_of(other) == @beginning_of(end)[..@beginning_of(end).size - at]
+        and @parent_of(other) == if at + 1 < path.size { path[at + 1] } else { node }
+    }
+
     path.push(node)
     node = @parent(node)
   }
@@ -117,13 +170,13 @@ pub fn Paths.path_to(self, end: Node) -> List<Node> {
 
 // Returns the beginning that a node stands for.
 pub fn Paths.steps_to(self, node: Node) -> List<Step> {
-  require node < @node_limit()
-  claim @node_of(result) == node by { steps_lead_back(self, node) }
+  require @has(node)
+  claim @node_of(result) == node by { nodes_stand_for(self, result) }
 
   var beginning = List<Step>(), at = node
   while at != root {
-    decreases at
-    invariant at < @node_limit() and @beginning_of(at) + beginning.reversed() == @beginning_of(node)
+    decreases @beginning_of(at).size
+    invariant @has(at) and @beginning_of(at) + beginning.reversed() == @beginning_of(node)
 
     edge = @edges.key(at - 1)
     beginning.push(@steps.key(edge.step))
@@ -137,7 +190,7 @@ pub fn Paths.steps_to(self, node: Node) -> List<Step> {
 // The node that a beginning leads to, if it was added.
 pub spec fn Paths.node_of(self, beginning: [Step]) -> Node? {
   claim if result is some(node) {
-    node < @node_limit() and (node == root) == (beginning.size == 0)
+    @has(node) and @beginning_of(node) == beginning and (node == root) == (beginning.size == 0)
   }
 
   if beginning.size == 0 { return root }
@@ -145,30 +198,31 @@ pub spec fn Paths.node_of(self, beginning: [Step]) -> Node? {
   @child(parent, beginning[beginning.size - 1])
 }
 
+spec fn Beginnings.with_child(self, parent: Int, step: Step, node: Int) -> Beginnings<Step> {
+  require 0 <= parent < @items.size, 0 <= node <= @items.size
+
+  beginning = @items[parent] + [step]
+  if node == @items.size { return Beginnings { items: @items + [beginning] } }
+  Beginnings { items: @items.with_item_at(node, beginning) }
+}
+
+// No node's beginning has more steps than this.
+pub spec fn Paths.depth_limit(self) -> Int {
+  opaque
+
+  claim every node: Node { @beginning_of(node).size <= result }
+
+  @beginnings.items.sum(beginning => beginning.size)
+}
+
 // The beginning that leads to a node.
-spec fn Paths.beginning_of(self, node: Node) -> List<Step> {
-  require node < @node_limit()
-  decreases node
-
-  if node == root { return [] }
-  edge = @edges.key(node - 1)
-  @beginning_of(edge.parent) + [@steps.key(edge.step)]
+pub spec fn Paths.beginning_of(self, node: Int) -> List<Step> {
+  if 0 <= node < @beginnings.items.size { @beginnings.items[node] } else { [] }
 }
 
-proof fn steps_lead_back<Step: Key + Copy + Owned>(paths: Paths<Step>, node: Node) {
-  require node < paths.node_limit()
-  decreases node
-  claim paths.node_of(paths.beginning_of(node)) == node
-
-  if node != root { steps_lead_back(paths, paths.edges.key(node - 1).parent) }
-}
-
-pub spec fn Paths.parent_of(self, node: Int) -> Int {
-  if @edges.has(node - 1) { @edges.key(node - 1).parent } else { root }
-}
-
-spec fn Paths.keeps_parents(self, before: Paths<Step>) -> Bool {
-  every node in 0..before.node_limit() { @parent_of(node) == before.parent_of(node) }
+// A node that isn't in use has the root as its parent.
+pub spec fn Paths.parent_of(self, node: Node) -> Node {
+  if node != root and @edges.get(node - 1) is some(edge) { edge.parent } else { root }
 }
 
 // The node that a path has reached after some of its steps.
@@ -176,47 +230,124 @@ pub spec fn end_of(path: [Int], done: Int) -> Int {
   if 0 < done <= path.size { path[done - 1] } else { root }
 }
 
-// The steps lead along the path, and the only new nodes are on it, where they took the next
-// numbers.
-pub spec fn Paths.added(self, before: Paths<Step>, steps: [Step], path: [Node]) -> Bool {
-  path.size == steps.size
-    and @node_limit() == max(before.node_limit(), end_of(path, path.size) + 1)
-    and @keeps_parents(before)
-    and (every node in before.node_limit()..@node_limit() { path.has(node) })
-    and every at, node in path {
-      parent = end_of(path, at)
-      parent < node < @node_limit()
-        and @child(Node(parent), steps[at]) == node
-        and @parent_of(node) == parent
-        and (node < before.node_limit() or node == max(before.node_limit(), parent + 1))
-    }
+// Whether these are the nodes that each of the steps leads to.
+pub spec fn Paths.leads_along(self, steps: [Step], path: [Node]) -> Bool {
+  path.size == steps.size and every at, node in path {
+    node != root
+      and @has(node)
+      and @beginning_of(node) == steps[..at + 1]
+      and @parent_of(node) == end_of(path, at)
+  }
 }
 
-// Each beginning of the steps that were added leads to its place on their path.
-pub proof fn path_is_followed<Step: Key + Copy + Owned>(
+// The steps lead along the path, and the only new nodes are on it.
+pub spec fn Paths.added(self, before: Paths<Step>, steps: [Step], path: [Node]) -> Bool {
+  @grew_from(before) and @leads_along(steps, path) and every node: Node {
+    if @has(node) { before.has(node) or path.has(node) }
+  }
+}
+
+// Every node that was there is as it was.
+pub spec fn Paths.grew_from(self, before: Paths<Step>) -> Bool {
+  every node: Node {
+    if before.has(node) {
+      @has(node)
+        and @beginning_of(node) == before.beginning_of(node)
+        and @parent_of(node) == before.parent_of(node)
+    }
+  }
+}
+
+proof fn edges_are_in_range<Step: Key + Copy + Owned>(paths: Paths<Step>) {
+  claim paths.edges.key_list().count(edge => edge.parent == paths.child_counts.size) == 0
+  claim paths.edges.key_list().count(edge => edge.step == paths.step_uses.size) == 0
+
+  prove every edge in paths.edges.key_list() {
+    paths.edges.find(edge) is some(number)
+      and paths.edges.get(number) == edge
+      and edge.parent < paths.child_counts.size
+      and edge.step < paths.step_uses.size
+  }
+}
+
+// A beginning leads to any node that stands for it.
+pub proof fn nodes_stand_for<Step: Key + Copy + Owned>(paths: Paths<Step>, beginning: [Step]) {
+  decreases beginning.size
+  claim every node: Node {
+    if paths.has(node) and paths.beginning_of(node) == beginning {
+      paths.node_of(beginning) == node
+    }
+  }
+
+  if beginning.size > 0 { nodes_stand_for(paths, beginning[..beginning.size - 1]) }
+}
+
+// The root and the nodes of a path are those that stand for the beginnings of its steps.
+pub proof fn path_has_the_beginnings<Step: Key + Copy + Owned>(
+  paths: Paths<Step>,
+  steps: [Step],
+  path: [Node],
+) {
+  require paths.leads_along(steps, path)
+  claim path.all_distinct(node => node)
+  claim every node: Node {
+    (node == root or path.has(node))
+      == (paths.has(node) and paths.beginning_of(node).is_prefix_of(steps))
+  } by {
+    nodes_stand_for(paths, paths.beginning_of(node))
+    done = paths.beginning_of(node).size
+    if 0 < done <= steps.size { prove paths.beginning_of(path[done - 1]) == steps[..done] }
+  }
+}
+
+// A node's beginning is its parent's and one more step.
+pub proof fn parents_come_first<Step: Key + Copy + Owned>(paths: Paths<Step>, node: Node) {
+  require node != root and paths.has(node)
+
+  spec parent = paths.parent_of(node)
+  claim paths.has(parent) and paths.beginning_of(parent).is_prefix_of(paths.beginning_of(node))
+  claim paths.beginning_of(parent).size + 1 == paths.beginning_of(node).size
+}
+
+pub proof fn leaves_have_no_children<Step: Key + Copy + Owned>(paths: Paths<Step>) {
+  claim every node: Node {
+    paths.has(paths.parent_of(node)) and not paths.is_leaf(paths.parent_of(node))
+  }
+}
+
+// Adding a path makes no leaf but its end, and that's the only one that can be on it.
+pub proof fn leaves_stay_or_end<Step: Key + Copy + Owned>(
   before: Paths<Step>,
   after: Paths<Step>,
   steps: [Step],
   path: [Node],
-  done: Int,
 ) {
-  require after.added(before, steps, path), 0 <= done <= steps.size
-  decreases done
-  claim after.node_of(steps[..done]) is some(node) and node == end_of(path, done)
+  require after.added(before, steps, path)
+  claim every node: Node {
+    if after.is_leaf(node) {
+      node == end_of(path, path.size) or (before.is_leaf(node) and not path.has(node))
+    }
+  } by {
+    if path.find(node) is some(at) and at + 1 < path.size {
+      prove after.parent_of(path[at + 1]) == node
+    }
 
-  if done > 0 { path_is_followed(before, after, steps, path, done - 1) }
-}
-
-// Every edge that was there is as it was, and the others lead to new nodes.
-pub spec fn Paths.grew_from(self, before: Paths<Step>) -> Bool {
-  @node_limit() >= before.node_limit() and every parent: Node {
-    every step: Step {
-      match before.child(parent, step) {
-        some(node) => @child(parent, step) == node
-        none => (@child(parent, step) else before.node_limit()) >= before.node_limit()
-      }
+    if before.has(node) and not before.is_leaf(node) {
+      prove after.parent_of(before.some_child(node)) == node
     }
   }
+
+  leaves_have_no_children(after)
+}
+
+// Returns a child of a node that isn't a leaf.
+pub spec fn Paths.some_child(self, node: Node) -> Node {
+  require node != root and @has(node) and not @is_leaf(node)
+  claim result != root and @has(result) and @parent_of(result) == node
+
+  edge = @edges.key_list().first_where(edge => edge.parent == node) else return root
+  number = @edges.find(edge) else return root
+  number + 1
 }
 
 // No two beginnings share a node.
@@ -225,10 +356,7 @@ pub proof fn one_beginning_each<Step: Key + Copy + Owned>(
   a: [Step],
   b: [Step],
 ) {
-  decreases a.size
   claim if paths.node_of(a) is some(node) and paths.node_of(b) == node { a == b }
-
-  if a.size > 0 and b.size > 0 { one_beginning_each(paths, a[..a.size - 1], b[..b.size - 1]) }
 }
 
 pub proof fn one_beginning_for<Step: Key + Copy + Owned>(paths: Paths<Step>, a: [Step]) {
@@ -244,15 +372,13 @@ pub proof fn nodes_are_kept<Step: Key + Copy + Owned>(
   beginning: [Step],
 ) {
   require after.grew_from(before)
-  decreases beginning.size
   claim match before.node_of(beginning) {
     some(node) => after.node_of(beginning) == node
-    none => (after.node_of(beginning) else before.node_limit()) >= before.node_limit()
+    none => if after.node_of(beginning) is some(node) { not before.has(node) }
   }
 
-  if beginning.size > 0 {
-    nodes_are_kept(before, after, beginning[..beginning.size - 1])
-  }
+  nodes_stand_for(before, beginning)
+  nodes_stand_for(after, beginning)
 }
 
 // Once a sequence leaves the trie, it doesn't come back.
@@ -267,4 +393,19 @@ pub proof fn stays_outside<Step: Key + Copy + Owned>(
   claim paths.node_of(steps[..done]) is none
 
   if done > left { stays_outside(paths, steps, left, done - 1) }
+}
+
+// Each beginning of a sequence that has a node has one too.
+pub proof fn beginnings_are_added<Step: Key + Copy + Owned>(
+  paths: Paths<Step>,
+  beginning: [Step],
+  steps: [Step],
+) {
+  claim if beginning.is_prefix_of(steps) and paths.node_of(steps) is not none {
+    paths.node_of(beginning) is not none
+  }
+
+  if beginning.is_prefix_of(steps) and paths.node_of(beginning) is none {
+    stays_outside(paths, steps, beginning.size, steps.size)
+  }
 }

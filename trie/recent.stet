@@ -6,11 +6,14 @@ import ./paths { Node }
 pub data Batch { end: Node, count: Size }
 
 pub type Recent { batches: Deque<Batch> = Deque(), pub readonly size: Size = 0 }
+  claim every batch in @batches.items() { batch.count > 0 }
+  claim @size == @ends().size
 
 pub fn Recent.new() -> Recent { Recent {} }
 
 pub fn Recent.push(edit self, end: Node, count: Size) {
   proved require count > 0 and @size + count <= Size.largest()
+  claim @ends() == (old self).ends() + repeated(end, count)
 
   @size += count
   if edit @batches.last() is some(last) and last.end == end {
@@ -23,6 +26,8 @@ pub fn Recent.push(edit self, end: Node, count: Size) {
 // Takes out the oldest batch, or just `most` of its requests if it has more.
 pub fn Recent.take_oldest(edit self, most: Size) -> Batch {
   proved require 0 < most <= @size
+  claim 0 < result.count <= most
+  claim (old self).ends() == repeated(result.end, result.count) + @ends()
 
   oldest = @batches.pop_front() else panic("every request is in a batch")
   count = min(oldest.count, most)
@@ -32,4 +37,15 @@ pub fn Recent.take_oldest(edit self, most: Size) -> Batch {
 
   @size -= count
   Batch { ..oldest, count }
+}
+
+// The node that each request ends at, with the oldest first.
+pub spec fn Recent.ends(self) -> List<Node> {
+  @batches.items().flat_map(batch => repeated(batch.end, batch.count))
+}
+
+pub spec fn repeated(end: Node, count: Int) -> List<Node> {
+  claim result.size == max(count, 0) and every node in result { node == end }
+
+  range_list(0, count).map(_ => end)
 }

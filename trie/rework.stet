@@ -19,7 +19,7 @@ spec fn total_work(history: History) -> Int {
 
 // The cost of the steps to a node from the deepest saved state on its way, or else from the start.
 pub spec fn work(history: History, node: Int) -> Int {
-  decreases node
+  decreases history.depth(node)
   claim result >= 0
 
   if node == root or not history.has(node) or history.is_saved(node) { return 0 }
@@ -33,8 +33,10 @@ pub spec fn redo_cost(history: History, node: Int) -> Int {
 
 // Whether a request that ends at one node gets up to another without meeting a saved state first.
 pub spec fn reaches(history: History, end: Int, node: Int) -> Bool {
-  decreases end
-  claim if result { node <= end }
+  decreases history.depth(end)
+  claim if result {
+    node == end or (history.has(node) and history.depth(node) < history.depth(end))
+  }
 
   if end == node { return true }
   if end == root or not history.has(end) or history.is_saved(end) { return false }
@@ -79,10 +81,34 @@ pub proof fn totals_are_bounds(history: History) {
 
 proof fn redo_cost_is_bounded(history: History, node: Int) {
   require history.has(node)
-  decreases node
-  claim redo_cost(history, node) <= history.places[..node + 1].sum(place => place.cost)
+  decreases history.depth(node)
+  claim redo_cost(history, node) <= cost_down_to(history, history.depth(node), history.places.size)
 
-  if node != root { redo_cost_is_bounded(history, history.parent(node)) }
+  if node != root {
+    redo_cost_is_bounded(history, history.parent(node))
+    cost_grows_with_depth(history, node, history.places.size)
+  }
+}
+
+// The cost of the nodes below a limit that are no deeper than `depth`.
+spec fn cost_down_to(history: History, depth: Int, limit: Int) -> Int {
+  require 0 <= limit <= history.places.size
+  decreases limit
+  claim 0 <= result <= history.places[..limit].sum(place => place.cost)
+
+  if limit == 0 { return 0 }
+  last = history.places[limit - 1]
+  cost_down_to(history, depth, limit - 1) + if last.depth <= depth { last.cost } else { 0 }
+}
+
+proof fn cost_grows_with_depth(history: History, node: Int, limit: Int) {
+  require history.has(node), 0 <= limit <= history.places.size
+  decreases limit
+  claim cost_down_to(history, history.depth(node), limit)
+    >= cost_down_to(history, history.depth(node) - 1, limit)
+      + if node < limit { history.cost(node) } else { 0 }
+
+  if limit > 0 { cost_grows_with_depth(history, node, limit - 1) }
 }
 
 // The ledger's two numbers multiply to give the loss.
@@ -118,11 +144,13 @@ pub spec fn saves(without: History, within: History, node: Int) -> Bool {
 
 proof fn state_spares_work(without: History, within: History, node: Int, end: Int) {
   require saves(without, within, node), end >= 0
-  decreases end
+  decreases within.depth(end)
   claim work(without, end)
     == work(within, end) + if reaches(within, end, node) { redo_cost(within, node) } else { 0 }
 
-  if end > 0 { state_spares_work(without, within, node, within.parent(end)) }
+  if end != root and within.has(end) {
+    state_spares_work(without, within, node, within.parent(end))
+  }
 }
 
 // A new state takes its demand from the nodes that those requests used to reach.
@@ -159,13 +187,13 @@ proof fn state_takes_demand_below(
 
 proof fn state_stops_requests(without: History, within: History, node: Int, end: Int, other: Int) {
   require saves(without, within, node), end >= 0
-  decreases end
+  decreases within.depth(end)
 
   spec is_stopped = reaches(within, end, node) and is_just_beneath(within, node, other)
   claim reaches(without, end, other) == (reaches(within, end, other) or is_stopped)
   claim not (reaches(within, end, other) and is_stopped)
 
-  if end > 0 {
+  if end != root and within.has(end) {
     state_stops_requests(without, within, node, within.parent(end), other)
   }
 }
@@ -219,6 +247,72 @@ proof fn requests_add_demand_below(
 
   if limit > 0 {
     requests_add_demand_below(before, after, end, added, node, limit - 1)
+    if before.has(limit - 1) { ways_are_kept(before, after, limit - 1, node) }
+  }
+}
+
+proof fn ways_are_kept(before: History, after: History, end: Int, node: Int) {
+  require keeps_ways(before, after), before.has(end)
+  decreases before.depth(end)
+  claim reaches(after, end, node) == reaches(before, end, node)
+
+  if end != root { ways_are_kept(before, after, before.parent(end), node) }
+}
+
+// Moving a spare node changes no demand, and no other node's redo cost.
+pub proof fn spare_node_changes_nothing(before: History, after: History, spare: Int, parent: Int) {
+  require before.has(spare), before.is_spare(spare), before.has(parent), parent != spare
+  require after == before.with_leaf(spare, parent)
+  claim every node in 0..after.places.size {
+    demand(after, node) == demand(before, node)
+      and (node == spare or redo_cost(after, node) == redo_cost(before, node))
+  } by {
+    spare_node_keeps_demand(before, after, spare, node, after.places.size)
+    spare_node_keeps_ways(before, after, spare, after.parent(node), node)
+  }
+
+  claim demand(after, spare) == 0 by {
+    spare_node_keeps_demand(before, after, spare, spare, after.places.size)
+  }
+}
+
+// The second history differs from the first just at a node that's spare in both.
+spec fn moves(before: History, after: History, spare: Int) -> Bool {
+  before.is_spare(spare)
+    and after.is_spare(spare)
+    and after.places.size == before.places.size
+    and every node, place in after.places { node == spare or place == before.places[node] }
+}
+
+proof fn spare_node_keeps_demand(
+  before: History,
+  after: History,
+  spare: Int,
+  node: Int,
+  limit: Int,
+) {
+  require moves(before, after, spare)
+  decreases limit
+  claim demand_below(after, node, limit) == demand_below(before, node, limit)
+  claim node != spare or demand_below(after, node, limit) == 0
+
+  if limit > 0 {
+    spare_node_keeps_demand(before, after, spare, node, limit - 1)
+    spare_node_keeps_ways(before, after, spare, limit - 1, node)
+  }
+}
+
+proof fn spare_node_keeps_ways(before: History, after: History, spare: Int, end: Int, node: Int) {
+  require moves(before, after, spare)
+  decreases after.depth(end)
+  claim if end != spare {
+    work(after, end) == work(before, end)
+      and reaches(after, end, node) == reaches(before, end, node)
+      and not reaches(after, end, spare)
+  }
+
+  if end != root and after.has(end) {
+    spare_node_keeps_ways(before, after, spare, after.parent(end), node)
   }
 }
 
@@ -239,8 +333,10 @@ pub proof fn state_shortens_redo(without: History, within: History, node: Int) {
 
 // Whether a search down from `top` comes to a node. It stops at saved states, and may skip a child.
 pub spec fn is_searched(history: History, node: Int, top: Int, skipped: Int?) -> Bool {
-  decreases node
-  claim if result { top < node }
+  decreases history.depth(node)
+  claim if result {
+    history.has(top) and history.depth(top) < history.depth(node)
+  }
 
   if node == root or not history.has(node) { return false }
   parent = history.parent(node)
@@ -250,7 +346,7 @@ pub spec fn is_searched(history: History, node: Int, top: Int, skipped: Int?) ->
 
 proof fn search_goes_just_beneath(history: History, node: Int, top: Int) {
   require history.has(node)
-  decreases node
+  decreases history.depth(node)
   claim is_searched(history, node, top, none) == is_just_beneath(history, node, top)
 
   if node != root { search_goes_just_beneath(history, history.parent(node), top) }
@@ -260,13 +356,29 @@ proof fn search_goes_just_beneath(history: History, node: Int, top: Int) {
 pub proof fn redo_costs_are_kept(before: History, after: History) {
   require keeps_ways(before, after)
   require every node in 0..before.places.size { after.cost(node) == before.cost(node) }
-  claim every node in 0..before.places.size { redo_cost(after, node) == redo_cost(before, node) }
+  claim every node in 0..before.places.size {
+    redo_cost(after, node) == redo_cost(before, node)
+  } by {
+    work_is_kept(before, after, before.parent(node))
+  }
+}
+
+proof fn work_is_kept(before: History, after: History, end: Int) {
+  require keeps_ways(before, after), before.has(end)
+  require every node in 0..before.places.size { after.cost(node) == before.cost(node) }
+  decreases before.depth(end)
+  claim work(after, end) == work(before, end)
+
+  if end != root { work_is_kept(before, after, before.parent(end)) }
 }
 
 // Whether a node is another one, or anywhere beneath it. Nothing is under none.
 spec fn is_under(history: History, node: Int, top: Int?) -> Bool {
-  decreases node
-  claim if result { top is some(it) and it <= node }
+  decreases history.depth(node)
+  claim if result {
+    top is some(it)
+      and (it == node or (history.has(it) and history.depth(it) < history.depth(node)))
+  }
 
   node == top
     or (node != root and history.has(node) and is_under(history, history.parent(node), top))
@@ -368,7 +480,7 @@ spec fn spreads_to(before: History, after: History, node: Int, top: Int, next: I
 
 proof fn new_costs_spread_to(before: History, after: History, path: [Int], done: Int, node: Int) {
   require recosts(before, after, path), 0 <= done <= path.size, after.has(node)
-  decreases node
+  decreases after.depth(node)
   claim spreads_to(before, after, node, end_of(path, done), path.get(done))
 
   path_descends(after, path)

@@ -68,7 +68,7 @@ proof fn search_is_complete(ledger: Ledger, node: Int, top: Int, skipped: Int?, 
     done[other] or not ledger.is_due(other, top, skipped, done)
   }
 
-  decreases node
+  decreases ledger.history.depth(node)
   claim if ledger.accounts[node].leads_to_saved()
       and rework.is_searched(ledger.history, node, top, skipped) {
     done[node]

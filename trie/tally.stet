@@ -13,8 +13,24 @@ pub fn Tally.count(self, node: Node) -> Int {
 
 // Changes the count of the root, and of each node of a path from there.
 pub fn Tally.add(edit self, path: [Node], change: Int) {
+  proved require path.all_distinct(node => node) and not path.has(root)
+  proved require every node: Node {
+    if node == root or path.has(node) { 0 <= @count(node) + change <= Int.max_value() }
+  }
+
+  claim every node: Node {
+    @count(node) == (old self).count(node) + if node == root or path.has(node) { change } else { 0 }
+  }
+
   @add_at(root, change)
-  for node in path { @add_at(node, change) }
+  for at, node in path {
+    invariant every other: Node {
+      @count(other)
+        == (old self).count(other) + if other == root or path[..at].has(other) { change } else { 0 }
+    }
+
+    @add_at(node, change)
+  }
 }
 
 fn Tally.add_at(edit self, node: Node, change: Int) {
