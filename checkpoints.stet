@@ -171,6 +171,9 @@ pub fn Trie.step_count(self) -> Size {
   claim never panics
   claim terminates
 
+  // There's a node for each recorded beginning, and the empty one has no step.
+  claim result == @paths.nodes().size
+
   @paths.step_count()
 }
 

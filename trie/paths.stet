@@ -206,6 +206,16 @@ spec fn Beginnings.with_child(self, parent: Int, step: Step, node: Int) -> Begin
   Beginnings { items: @items.with_item_at(node, beginning) }
 }
 
+// Lists the nodes besides the root.
+pub spec fn Paths.nodes(self) -> List<Int> {
+  opaque
+
+  claim result.size == @step_count() and result.all_distinct(node => node)
+  claim every node: Node { result.has(node) == (node != root and @has(node)) }
+
+  @edges.key_list().map(edge => Int(@edges.find(edge) else 0) + 1)
+}
+
 // No node's beginning has more steps than this.
 pub spec fn Paths.depth_limit(self) -> Int {
   opaque
