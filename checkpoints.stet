@@ -241,7 +241,6 @@ pub fn Trie.record(edit self, steps: [Step], costs: [Cost], requests: Size = 1) 
         == before.requests_for(other) + if succeeds and other == steps { requests } else { 0 }
   } by {
     counted.counts_are_found(before.counted, before.paths, other)
-    counted.counts_are_found(@counted, @paths, other)
     counted.row_adds_to(before.counted, all, steps, requests, other)
   }
 
@@ -324,8 +323,10 @@ fn Trie.fade(edit self, kept: Size) {
   while @recent.size > kept {
     decreases @recent.size
     invariant @window_size == old @window_size and @has_the_steps_of(old self)
+
+    // Only the oldest have faded, and no more of them than had to.
     invariant @counted == (old @counted).latest(@recent.size)
-    invariant @recent.size >= min(kept, old @recent.size)
+      and @recent.size >= min(kept, old @recent.size)
 
     @fade_oldest(@recent.size - kept)
   }
@@ -364,7 +365,6 @@ fn Trie.forget(edit self) {
 
   while not @loose_ends.is_empty() {
     decreases (@paths.step_count(), @loose_ends.size)
-    invariant @only_forgot(old self) and @window_size == old @window_size
 
     @settle(@loose_ends.key_at(@loose_ends.size - 1))
   }
@@ -612,9 +612,7 @@ pub fn Trie.pin(edit self, beginning: [Step]) fails Problem {
     none => (fails :not_saved) and @held_at(beginning) is none
   }
 
-  claim every other: List<Step> { other == beginning or @holds_the_same(old self, other) } by {
-    paths.one_beginning_each(@paths, beginning, other)
-  }
+  claim every other: List<Step> { other == beginning or @holds_the_same(old self, other) }
 
   @set_pinned(@saved_node(beginning) else fail :not_saved, true)
 }
@@ -629,9 +627,7 @@ pub fn Trie.unpin(edit self, beginning: [Step]) fails Problem {
     none => (fails :not_saved) and @held_at(beginning) is none
   }
 
-  claim every other: List<Step> { other == beginning or @holds_the_same(old self, other) } by {
-    paths.one_beginning_each(@paths, beginning, other)
-  }
+  claim every other: List<Step> { other == beginning or @holds_the_same(old self, other) }
 
   @set_pinned(@saved_node(beginning) else fail :not_saved, false)
 }
@@ -649,9 +645,7 @@ pub fn Trie.remove(edit self, beginning: [Step]) -> State? fails Problem {
   }
 
   claim if succeeds { @held_at(beginning) is none }
-  claim every other: List<Step> { other == beginning or @holds_the_same(old self, other) } by {
-    paths.one_beginning_each(@paths, beginning, other)
-  }
+  claim every other: List<Step> { other == beginning or @holds_the_same(old self, other) }
 
   node = try @paths.find(beginning)
   if (try @shelf.held.get(node)).is_pinned { fail :pinned }
@@ -691,8 +685,6 @@ pub fn Trie.saved_beginnings(self) -> List<List<Step>> {
   claim result.all_distinct(beginning => beginning)
   claim every beginning: List<Step> {
     if @held_at(beginning) is not none { result.has(beginning) }
-  } by {
-    paths.one_beginning_for(@paths, beginning)
   }
 
   @shelf.held.map((node, _) => @paths.steps_to(node))
@@ -826,12 +818,6 @@ proof fn path_can_be_added<Step: Key + Copy + Owned, State: Owned>(
 ) {
   require grown.added(before.paths, steps, path)
   claim before.ledger.history.can_add(path)
-
-  paths.path_has_the_beginnings(grown, steps, path)
-  paths.leaves_have_no_children(before.paths)
-  prove every node in path {
-    before.paths.has(node) or before.ledger.history.is_spare(node)
-  }
 }
 
 // With no loose ends, a beginning is recorded just if it's needed.
@@ -844,7 +830,6 @@ proof fn just_the_needed_are_left<Step: Key + Copy + Owned, State: Owned>(
   spec recorded = trie.paths.beginning_of(trie.last_recorded)
   claim (trie.paths.node_of(beginning) is not none) == trie.needs(beginning, recorded)
 
-  counted.counts_are_found(trie.counted, trie.paths, beginning)
   if trie.paths.node_of(beginning) is some(node) {
     leads_to_a_needed_leaf(trie, node, beginning)
   } else {
@@ -871,7 +856,6 @@ proof fn leads_to_a_needed_leaf<Step: Key + Copy + Owned, State: Owned>(
     unfold trie.counted.through(trie.paths, node)
   } else if node != root {
     child = trie.paths.some_child(node)
-    paths.parents_come_first(trie.paths, child)
     leads_to_a_needed_leaf(trie, child, beginning)
   }
 }

@@ -73,7 +73,6 @@ pub proof fn counts_are_found<Step: Key + Copy + Owned>(
     none => counted.beneath(beginning) == 0 and counted.exactly(beginning) == 0
   }
 
-  unfold counted.is_recorded_in(shape)
   prove every request in counted.requests {
     if beginning.is_prefix_of(request) { shape.node_of(beginning) is not none }
   } by {
@@ -96,11 +95,6 @@ pub proof fn new_nodes_have_none<Step: Key + Copy + Owned>(
     paths.nodes_stand_for(larger, larger.beginning_of(node))
     paths.nodes_are_kept(smaller, larger, larger.beginning_of(node))
     counts_are_found(counted, smaller, larger.beginning_of(node))
-  }
-
-  unfold counted.is_recorded_in(smaller)
-  prove every request in counted.requests { larger.node_of(request) is not none } by {
-    paths.nodes_are_kept(smaller, larger, request)
   }
 }
 
@@ -140,9 +134,6 @@ pub proof fn row_adds_to<Step: Key + Copy + Owned>(
   claim more.exactly(other) == fewer.exactly(other) + if other == steps { count } else { 0 }
   claim more.beneath(other)
     == fewer.beneath(other) + if other.is_prefix_of(steps) { count } else { 0 }
-
-  prove row.exactly(other) == if other == steps { count } else { 0 }
-  prove row.beneath(other) == if other.is_prefix_of(steps) { count } else { 0 }
 }
 
 // The same, for the nodes of their path.
@@ -169,5 +160,4 @@ pub proof fn row_adds_along<Step: Key + Copy + Owned>(
 
   paths.path_has_the_beginnings(shape, steps, path)
   paths.nodes_stand_for(shape, steps)
-  prove shape.node_of(steps) is some(end) and end == end_of(path, path.size)
 }

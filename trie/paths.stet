@@ -310,15 +310,6 @@ pub proof fn path_has_the_beginnings<Step: Key + Copy + Owned>(
   }
 }
 
-// A node's beginning is its parent's and one more step.
-pub proof fn parents_come_first<Step: Key + Copy + Owned>(paths: Paths<Step>, node: Node) {
-  require node != root and paths.has(node)
-
-  spec parent = paths.parent_of(node)
-  claim paths.has(parent) and paths.beginning_of(parent).is_prefix_of(paths.beginning_of(node))
-  claim paths.beginning_of(parent).size + 1 == paths.beginning_of(node).size
-}
-
 pub proof fn leaves_have_no_children<Step: Key + Copy + Owned>(paths: Paths<Step>) {
   claim every node: Node {
     paths.has(paths.parent_of(node)) and not paths.is_leaf(paths.parent_of(node))
@@ -338,10 +329,6 @@ pub proof fn leaves_stay_or_end<Step: Key + Copy + Owned>(
       node == end_of(path, path.size) or (before.is_leaf(node) and not path.has(node))
     }
   } by {
-    if path.find(node) is some(at) and at + 1 < path.size {
-      prove after.parent_of(path[at + 1]) == node
-    }
-
     if before.has(node) and not before.is_leaf(node) {
       prove after.parent_of(before.some_child(node)) == node
     }
@@ -388,7 +375,6 @@ pub proof fn nodes_are_kept<Step: Key + Copy + Owned>(
   }
 
   nodes_stand_for(before, beginning)
-  nodes_stand_for(after, beginning)
 }
 
 // Once a sequence leaves the trie, it doesn't come back.
@@ -413,9 +399,5 @@ pub proof fn beginnings_are_added<Step: Key + Copy + Owned>(
 ) {
   claim if beginning.is_prefix_of(steps) and paths.node_of(steps) is not none {
     paths.node_of(beginning) is not none
-  }
-
-  if beginning.is_prefix_of(steps) and paths.node_of(beginning) is none {
-    stays_outside(paths, steps, beginning.size, steps.size)
   }
 }

@@ -94,7 +94,6 @@ proof fn first_is_next(ledger: Ledger, left: Contest, first: Candidate) {
 
   claim left.is_next(first.node)
 
-  unfold left.is_next(first.node)
   prove every node: Node {
     if ledger.ranking.get(node) is some(other) { other.rework == rework.loss(left.history, node) }
   } by {
