@@ -220,6 +220,12 @@ pub fn Ledger.reset(edit self, leaf: Node, parent: Node) {
   }
 
   prove not @is_branch(leaf)
+
+  // A node that outlives most of its children gives back the room that they took. That copies the
+  // branches that are left, so it waits until those are few.
+  edit siblings = @accounts[@accounts[leaf].parent].branches
+  if siblings.size <= 16 { siblings.shrink_to_fit() }
+
   @total_cost -= @accounts[leaf].cost
   @accounts[leaf] = Account { parent }
   if leaf < @last_requests.size { @last_requests[leaf] = 0 }
