@@ -1,7 +1,12 @@
 # Notes
 
 ## Open questions about the spec
-None.
+- **Should memory shrink after a peak?** We read "memory follows what's still needed" as not growing
+  with the runs gone by. A forgotten step's room is used again, but isn't given back, so after one
+  sequence of a million steps is forgotten, the trie's tables stay that large.
+- **Should a last state push out the shared one above it?** By the rules it may, since the shared
+  state spares nothing while every counted request resumes beneath it. So a window that's no larger
+  than the number of states that fit can cost more rework than no window. README.md has an example.
 
 ## Rules that must always hold
 1. A state that I get back is the one that I offered for an exact beginning of my sequence, and the

@@ -7,25 +7,34 @@ within a size budget, and says where to resume.
 Add the package with `stet add PATH/TO/THIS/FOLDER local/checkpoints`.
 
 ```stet
-import local/checkpoints { Trie }
+import local/checkpoints { Cost, Trie }
 
 // Offers a file, and deletes any that the trie doesn't keep.
-fn keep(edit trie: Trie<Text, Text>, beginning: [Text], file: Str, size: Size) {
-  match trie.offer(beginning, file, size) {
+fn keep(edit trie: Trie<Text, Text>, beginning: [Text], costs: [Cost], file: Str, size: Size) {
+  var outcome = trie.offer(beginning, file, size)
+
+  // With a window, a slow run's steps may have been forgotten while other runs were recorded. Its
+  // request has been counted already, so it records them with none, and offers again.
+  if outcome is :not_recorded(back) {
+    trie.record(beginning, costs, requests: 0)
+    outcome = trie.offer(beginning, back, size)
+  }
+
+  match outcome {
     :saved(dropped) => for gone in dropped { Console.print("delete {gone.state}") }
     :already_held(back) | :not_worth_it(back) | :no_room(back) => Console.print("delete {back}")
-    :not_recorded(_) => panic("a sequence is recorded before its states are offered")
+    :not_recorded(_) => panic("the steps were just recorded")
   }
 }
 
 fn main() {
-  // Steps and states are both Text here, and the budget is 100.
-  var trie = Trie<Text, Text>.new(100)
+  // Steps and states are both Text here. The budget is 100, and the latest 50 requests count.
+  var trie = Trie<Text, Text>.new(100, window: 50)
   trie.record(["decode", "denoise", "crop"], [4, 30, 1])
-  keep(edit trie, ["decode"], "decoded.raw", 60)
+  keep(edit trie, ["decode"], [4], "decoded.raw", 60)
 
   // There's no room for both, and the deeper state spares more.
-  keep(edit trie, ["decode", "denoise"], "denoised.raw", 60)  // delete decoded.raw
+  keep(edit trie, ["decode", "denoise"], [4, 30], "denoised.raw", 60)  // delete decoded.raw
 
   steps: List<Text> = ["decode", "denoise", "sharpen"]
   resume = trie.lookup(steps)
@@ -43,14 +52,17 @@ that's held. Costs and sizes are whole numbers from 0 up, in units that you choo
 
 | Call | What it does |
 |-|-|
-| `record(steps, costs, requests = 1)` | Adds a sequence and counts requests for it. A step keeps its latest cost, and `requests: 0` only corrects costs. |
+| `Trie.new(budget, window = none)` | Makes a trie. With a window, old requests fade and finished work is forgotten. |
+| `record(steps, costs, requests = 1)` | Adds a sequence and counts requests for it. A step keeps its latest cost, and `requests: 0` counts none. With a window, it ends by forgetting the steps that aren't needed. |
 | `lookup(steps)` | Returns the deepest `state` on the way, how many steps are `done`, and those `remaining`. It counts no request. |
-| `offer(beginning, state, size, pinned = false)` | Offers the state for a beginning of a recorded sequence. The result is `:saved(dropped)`, `:already_held(state)`, `:not_worth_it(state)`, `:no_room(state)` or, if you haven't recorded those steps, `:not_recorded(state)`. |
+| `offer(beginning, state, size, pinned = false)` | Offers the state for a beginning of a recorded sequence. The result is `:saved(dropped)`, `:already_held(state)`, `:not_worth_it(state)`, `:no_room(state)` or, if those steps aren't recorded, `:not_recorded(state)`. |
 | `pin(beginning)`, `unpin(beginning)` | Keeps a saved state from being dropped, or lets it be. A pinned state still counts against the budget. |
 | `remove(beginning)` | Takes out an unpinned state, as you would to replace it. |
 | `checkpoint(beginning)` | Returns a saved state's size, the rework that it spares, and whether it's pinned. |
 | `known_costs(steps)` | Returns the recorded costs, so that a run can record steps that it skipped. |
-| `saved_beginnings()`, `used()`, `budget()` | Say what's held. |
+| `request_count(beginning)` | Returns how many requests count at or beneath a beginning, or 0 if it isn't recorded. |
+| `step_count()` | Returns how many steps are recorded, with a shared step counted once. |
+| `saved_beginnings()`, `used()`, `budget()`, `window()` | Say what's held, and how the trie was made. |
 
 ## What gets dropped
 A state's worth is
@@ -61,6 +73,35 @@ While space is short, the unpinned state of least worth is dropped, and its neig
 again. An offered state is weighed with the others. If its own turn comes, it's declined and nothing
 is dropped. The rule is greedy, so it may miss the best possible set of states.
 
+## The window
+Without a window, every request counts and every step stays recorded for as long as the trie lives.
+A window is a number N from 1 to 2^56, and changes three things.
+- **Only the latest N requests count.** A recording with k requests makes k in a row, and the oldest
+  fade one by one. A state whose requests have faded stays until space is short and its turn comes.
+- **Stale states go first.** Among states of equal worth, the one whose beginning was last requested
+  longest ago goes, and one that was never requested goes before that. A request is for every
+  beginning of its sequence. If that ties too, the state that was offered last goes.
+- **Each recording ends by forgetting** every step but its own, those of a request that still
+  counts, and those that lead to a saved state. A forgotten step is as if it had never been
+  recorded. So a slow run should hold on to its costs, including any from `known_costs`, to record
+  them again as `keep` does above.
+
+### Choosing one
+- **A short window suits changing work.** Finished work holds its space for up to N more requests,
+  so make N no longer than the runs that you spend on one photo or experiment.
+- **A long window suits steady work.** A sequence that comes back every M requests only keeps its
+  worth if N is at least M, and several times M tells frequent ones from rare ones. Memory grows with
+  N, since the steps of N requests may be recorded.
+- **If you offer each run's last state, make N larger than the number of states that fit.**
+  Otherwise each request resumes from its own last state, and the steps that they share seem to
+  spare nothing.
+
+For example, tests/window.tests edits 30 photos in turn, with 30 reruns each and room for 3 states:
+
+| Window | 3 | 5, 10 or 30 | 100 | None |
+|-|-|-|-|-|
+| Cost of the steps that were run | 99,780 | 10,790 | 61,170 | 90,870 |
+
 ## What's proved
 **Lookups and the budget**
 - A lookup's state is the one that was saved for an exact beginning of the sequence, the remaining
@@ -70,7 +111,7 @@ is dropped. The rule is greedy, so it may miss the best possible set of states.
 
 **Worth**
 - The rework that `checkpoint` reports is always what the state's loss would add now, to the work of
-  all the requests counted. trie/rework.stet defines that, as `loss`.
+  all the requests that count. trie/rework.stet defines that, as `loss`.
 - Each state that an offer drops is of least worth at its turn, among the unpinned states that have
   a size. Worths are compared without rounding. trie/contest.stet states the rule.
 - A state only goes while space is still short, so the last one to go couldn't have stayed.
@@ -86,17 +127,26 @@ is dropped. The rule is greedy, so it may miss the best possible set of states.
 
 **Recording and reading**
 - `record` fails just if the costs don't match the steps or a total would be too large, and then it
-  changes nothing. Otherwise it sets the costs of those steps and counts the requests for that
-  sequence, and changes no other cost or count, and no saved state. No other call changes a cost or
-  a count.
-- `checkpoint`, `known_costs`, `saved_beginnings` and `used` return exactly what's held and recorded.
+  changes nothing. With a window, only the total of the costs can be too large.
+- Otherwise it sets the costs of those steps and counts the requests for that sequence. Without a
+  window, it changes no other cost or count. No other call changes a cost or a count, or forgets a
+  step.
+- `checkpoint`, `known_costs`, `request_count`, `step_count`, `saved_beginnings` and `used` return
+  exactly what's held and recorded.
 - `pin` and `unpin` fail just if no state is saved there, and `remove` just if it's pinned. Each
   failure is the `Problem` that names its cause.
+
+**Fading and forgetting**
+- With a window of N, the requests that count are exactly the latest N, or all if there are fewer.
+- Recording never changes which state is saved for any beginning, so neither fading nor forgetting
+  loses a state or changes a lookup's answer.
+- With a window, a successful recording leaves just its own steps, those of a request that counts,
+  and those that lead to a saved state. Each has its latest cost.
 
 **Every call ends, and none panics,** whatever its costs, counts and sizes, unless memory runs out.
 
 ### Where the proofs stop
-- They're for the step and state types of the demo and the benchmark.
+- They're for the step and state types of the demo and the benchmarks.
 - `stet add` doesn't use the claims, so it still counts the package's `panic` calls, guards and
   loops. The guards are still checked at run time, and a program that says `must not panic` or
   `must terminate` can't use the package. Nor does a program's own `claim never panics` or
@@ -104,12 +154,14 @@ is dropped. The rule is greedy, so it may miss the best possible set of states.
 - The trie takes your word for each state, size and cost.
 
 ## What's only tested
-- Which state goes when worths tie, and so whether an offer that ties is declined.
+- Which state goes when worths tie, and so whether an offer that ties is declined. That includes
+  when each beginning was last requested.
+- That memory and the time of a run stay level with a window (test/endless.sh).
 - That a program with other types can add the package and be released (test/importer.sh).
 
 tests/model.tests also compares every call with a slow model, which reruns every request without
-each state. That checks the proofs' definition of worth too. Its runs include ties, long sequences,
-siblings that come and go, and costs, requests and sizes at their limits.
+each state. That checks the proofs' definition of worth too. Its runs include windows, ties, long
+sequences, siblings that come and go, and costs, requests and sizes at their limits.
 
 ## Speed
 A call takes time for each step that it's given. Saving or dropping a state also takes time for each
@@ -123,4 +175,13 @@ microseconds each and 440 MB in all. An offer just above 100,000 saved states ta
 A state at every step of one long sequence takes time by the square of its length. So does a single
 offer that outweighs all those states: 6 ms for 1,000 of them, and 0.7 s for 10,000.
 
-Recorded sequences are never forgotten, and their memory isn't counted against the budget.
+With a window, a recording also takes time for each step that it forgets, and for each step of each
+batch of requests that fades, however many requests that has. A batch that fades a little at a time
+is paid for each time, which only matters if its sequence is far longer than those that follow.
+
+In bench/endless.stet, a million runs of 12 new steps with a window of 1,000 take 2 to 5
+microseconds each, and under 4 MB from start to finish.
+
+The memory of recorded steps isn't counted against the budget. Without a window, they're never
+forgotten. With one, a forgotten step's value is freed and its room in the trie's tables goes to a
+later step, so those stay as large as they had to be for the most steps that were recorded at once.
