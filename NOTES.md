@@ -6,7 +6,8 @@
   sequence of a million steps is forgotten, the trie's tables stay that large.
 - **Should a last state push out the shared one above it?** By the rules it may, since the shared
   state spares nothing while every counted request resumes beneath it. So a window that's no larger
-  than the number of states that fit can cost more rework than no window. README.md has an example.
+  than the number of states that fit can cost more rework than no window, and one that's about
+  that number makes runs slow. README.md has examples of both.
 
 ## Rules that must always hold
 1. A state that I get back is the one that I offered for an exact beginning of my sequence, and the

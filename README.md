@@ -94,7 +94,7 @@ A window is a number N from 1 to 2^56, and changes three things.
   N, since the steps of N requests may be recorded.
 - **If you offer each run's last state, make N larger than the number of states that fit.**
   Otherwise each request resumes from its own last state, and the steps that they share seem to
-  spare nothing.
+  spare nothing. Runs can also be slow if N is close to that number (see Speed).
 
 For example, tests/window.tests edits 30 photos in turn, with 30 reruns each and room for 3 states:
 
@@ -170,7 +170,7 @@ changing a step's cost. A declined offer pays that for every state that it would
 its own turn came, since those are taken out and put back.
 
 In bench/main.stet, a million runs of 12 steps, with their lookups and offers, take 30 to 45
-microseconds each and 440 MB in all. An offer just above 100,000 saved states takes 6 to 9 ms.
+microseconds each and 500 MB in all. An offer just above 100,000 saved states takes 6 to 9 ms.
 
 A state at every step of one long sequence takes time by the square of its length. So does a single
 offer that outweighs all those states: 6 ms for 1,000 of them, and 0.7 s for 10,000.
@@ -181,6 +181,12 @@ is paid for each time, which only matters if its sequence is far longer than tho
 
 In bench/endless.stet, a million runs of 12 new steps with a window of 1,000 take 2 to 5
 microseconds each, and under 4 MB from start to finish.
+
+Runs that offer every state are slowest when the window is about the number of states that fit. The
+shared states then spare nothing, so each run saves and drops them again, above all the others. With
+room for 10,000 states, runs like those of bench/main.stet take 2 to 3 ms with a window of 10,000.
+They take about 50 microseconds with one of 5,000 or 20,000, and 10 to 20 with 1,000 or 100,000. The
+slow case grows with the number of states, and not with the runs gone by.
 
 The memory of recorded steps isn't counted against the budget. Without a window, they're never
 forgotten. With one, a forgotten step's value is freed and its room in the trie's tables goes to a
