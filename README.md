@@ -90,8 +90,8 @@ A window is a number N from 1 to 2^56, and changes three things.
 - **A short window suits changing work.** Finished work holds its space for up to N more requests,
   so make N no longer than the runs that you spend on one photo or experiment.
 - **A long window suits steady work.** A sequence that comes back every M requests only keeps its
-  worth if N is at least M, and several times M tells frequent ones from rare ones. Memory grows with
-  N, since the steps of N requests may be recorded.
+  worth if N is at least M, and several times M tells frequent ones from rare ones. Memory grows
+  with N, since the steps of N requests may be recorded.
 - **If you offer each run's last state, make N larger than the number of states that fit.**
   Otherwise each request resumes from its own last state, and the steps that they share seem to
   spare nothing. Runs can also be slow if N is close to that number (see Speed).

@@ -79,7 +79,9 @@ pub type Trie<Step: Key + Copy + Owned, State: Owned> {
   last_recorded: Node = root,  // Where the latest sequence ends.
   counted: ProofOnly<Counted<Step>> = proof_only(Counted { requests: [] }),
 }
-  claim every node, _ in @shelf.held { @paths.has(node) }
+  claim every node: Node {
+    if @ledger.history.is_saved(node) { @paths.has(node) }
+  }
   // The ledger has the same nodes and the same saved states, and all that it keeps is up to date.
   claim every node: Node {
     @ledger.history.parent(node) == @paths.parent_of(node)
@@ -548,6 +550,23 @@ pub fn Trie.offer(
   if @window_size is not none { @loose_ends.extend(victims.map(victim => victim.node)) }
 
   dropped = hand_back(edit @shelf, @paths, victims)
+
+  // The ledger is now ahead of the shelf by just the new state. The proof is slow without these
+  // steps.
+  prove every other: Node {
+    @ledger.history.is_saved(other) == (other == node or @shelf.held.has(other))
+  }
+
+  prove every other: Node {
+    if @shelf.held.has(other) {
+      identical(@shelf.held.get(other), before.shelf.held.get(other))
+        and @ledger.ranking.size_of(other) == @shelf.droppable_size(other)
+    } else {
+      (other == node or @ledger.ranking.size_of(other) == 0)
+        and if before.shelf.held.get(other) is some(held) { not held.is_pinned }
+    }
+  }
+
   @shelf.put(node, state, size, pinned)
   :saved(dropped)
 }
@@ -566,6 +585,10 @@ fn hand_back<Step: Key + Copy + Owned, State: Owned>(
   }
 
   claim result.size == victims.size and states.budget == before.budget
+  claim every node: Node {
+    states.held.has(node) == (before.held.has(node) and not ledger.is_among(node, victims))
+  }
+
   claim states.used == before.used - victims.sum(victim => victim.size)
   claim every at, gone in result {
     shape.node_of(gone.beginning) == victims[at].node

@@ -492,6 +492,10 @@ fn Ledger.add_demand(edit self, start: Node, change: Int) {
 
 fn Ledger.add_redo_cost(edit self, node: Node, change: Int) {
   proved require @history.is_saved(node) and @accounts[node].can_take(change)
+  claim every other, account in @accounts {
+    account.has_redo_cost_of((old @accounts)[other], if other == node { change } else { 0 })
+  }
+
   claim @ranking.same_members(old @ranking)
 
   edit redo_cost = @accounts[node].redo_cost else panic("only a saved state has a redo cost")

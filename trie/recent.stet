@@ -17,7 +17,15 @@ pub fn Recent.push(edit self, end: Node, count: Size) {
 
   @size += count
   if edit @batches.last() is some(last) and last.end == end {
+    spec earlier = (old @batches).items()[..(old @batches).size - 1]
+    spec was = last.count
     last.count += count
+
+    // These steps keep the proof short enough for an importer's release to find it again.
+    prove (old self).ends() == ends_of(earlier) + repeated(end, was)
+    prove @batches.items() == earlier + [Batch { end, count: was + count }]
+    prove @ends() == ends_of(earlier) + repeated(end, was + count)
+    prove repeated(end, was + count) == repeated(end, was) + repeated(end, count)
   } else {
     @batches.push_back(Batch { end, count })
   }
@@ -40,8 +48,10 @@ pub fn Recent.take_oldest(edit self, most: Size) -> Batch {
 }
 
 // The node that each request ends at, with the oldest first.
-pub spec fn Recent.ends(self) -> List<Node> {
-  @batches.items().flat_map(batch => repeated(batch.end, batch.count))
+pub spec fn Recent.ends(self) -> List<Node> { ends_of(@batches.items()) }
+
+spec fn ends_of(batches: [Batch]) -> List<Node> {
+  batches.flat_map(batch => repeated(batch.end, batch.count))
 }
 
 pub spec fn repeated(end: Node, count: Int) -> List<Node> {

@@ -18,6 +18,13 @@ pub fn Shelf.new(budget: Size) -> Shelf<State> { Shelf { budget, held: Map() } }
 
 pub fn Shelf.put(edit self, node: Node, take state: State, size: Size, is_pinned: Bool) {
   proved require not @held.has(node), @used + size <= @budget
+  claim @held.get(node) is some(held)
+    and identical(held.state, old state)
+    and held.size == size
+    and held.is_pinned == is_pinned
+  claim every other: Node {
+    other == node or identical(@held.get(other), (old @held).get(other))
+  }
 
   @held[node] = Held { state, size, is_pinned }
   @used += size
@@ -26,6 +33,10 @@ pub fn Shelf.put(edit self, node: Node, take state: State, size: Size, is_pinned
 
 pub fn Shelf.remove(edit self, node: Node) -> State {
   proved require @held.has(node) and not @held[node].is_pinned
+  claim identical(result, (old @held)[node].state) and not @held.has(node)
+  claim every other: Node {
+    other == node or identical(@held.get(other), (old @held).get(other))
+  }
 
   held = @held.swap_remove(node) else panic("the state is held")
   @used -= held.size
