@@ -24,8 +24,6 @@ pub fn Recent.push(edit self, end: Node, count: Size) {
     // These steps keep the proof short enough for an importer's release to find it again.
     prove (old self).ends() == ends_of(earlier) + repeated(end, was)
     prove @batches.items() == earlier + [Batch { end, count: was + count }]
-    prove @ends() == ends_of(earlier) + repeated(end, was + count)
-    prove repeated(end, was + count) == repeated(end, was) + repeated(end, count)
   } else {
     @batches.push_back(Batch { end, count })
   }
