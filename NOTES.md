@@ -1,13 +1,10 @@
 # Notes
 
 ## Open questions about the spec
-- **Should memory shrink after a peak?** We read "memory follows what's still needed" as not growing
-  with the runs gone by. A forgotten step's room is used again, but isn't given back, so after one
-  sequence of a million steps is forgotten, the trie's tables stay that large.
-- **Should a last state push out the shared one above it?** By the rules it may, since the shared
-  state spares nothing while every counted request resumes beneath it. So a window that's no larger
-  than the number of states that fit can cost more rework than no window, and one that's about
-  that number makes runs slow. README.md has examples of both.
+- **What should a budget below the pinned states' total do?** The owner asked for any size from 0
+  up, but that one would break rule 3 or rule 4. So `set_budget` fails with `:pinned` and changes
+  nothing, and the caller can unpin some states or ask for more. It could instead drop all that it
+  can and stop at the pinned total, but the budget then wouldn't be the one that was asked for.
 
 ## Rules that must always hold
 1. A state that I get back is the one that I offered for an exact beginning of my sequence, and the
@@ -21,12 +18,14 @@
 7. No state vanishes: each one that I offer is either held or handed back, and an offer that's
    declined costs me none of the others.
 8. What I'm told was dropped is just what went, each with its own beginning, so I can delete by it.
-9. A `record` that fails changes nothing, and no call panics or runs forever.
+9. A `record` or `set_budget` that fails changes nothing, and no call panics or runs forever.
 10. With a window of N, every state's worth comes from exactly the latest N requests.
 11. Fading and forgetting never cost me a saved state, or change what a lookup returns.
 12. With a window, after each successful recording, the steps that are recorded are just those of a
     request that still counts, those that lead to a saved state, and those of the sequence just
     recorded. Each has its latest cost. No other call forgets anything.
+13. Each state that a lower budget drops is of least worth at its turn, and dropping stops as soon
+    as the rest fit. Each is handed back once, with its own beginning.
 
 ## Other rules
 - Dropping is greedy and per unit of size, even where that raises the total rework, and a dropped
@@ -41,7 +40,8 @@
   remembered until the step is forgotten.
 - In any other tie, the state that was offered last goes first, so a state doesn't push out its
   equal. The counts that say which was last start again after 2^64 offers or recordings.
-- A state of size 0 is never dropped, since that would free nothing.
+- A lower budget drops states in the same order as an offer does, ties included.
+- A state of size 0 is never dropped, even by a budget of 0, since that would free nothing.
 - While there's room, any state is taken, even one that spares no rework.
 - The empty beginning always counts as recorded. A state there is on every sequence's way, and
   spares no rework.
