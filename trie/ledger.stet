@@ -278,6 +278,34 @@ pub fn Ledger.admit(
   @save(node)
   if not is_pinned { @rank(node, size) }
 
+  victims = @shed(shortfall, newcomer: node)
+  if victims.sum(victim => victim.size) >= shortfall { return victims }
+
+  @drop(node)
+  @restore(victims)
+  none
+}
+
+// Drops the state of least worth, again and again, until `shortfall` has been freed, and returns
+// those in order. It stops short if a newcomer's turn comes, and leaves that one saved.
+pub fn Ledger.shed(edit self, shortfall: Int, newcomer: Node? = none) -> List<Candidate> {
+  spec start = (old self).contest_for(shortfall)
+  proved require @is_sound() and shortfall <= Size.largest() and shortfall <= start.sizes.sum()
+  claim @is_sound() and @history.differs_only_in_states(old @history)
+  claim every node: Node {
+    @history.is_saved(node) == ((old @history).is_saved(node) and not is_among(node, result))
+  }
+
+  claim took_out(old @ranking, @ranking, result, none)
+  claim every victim in result { victim.node != newcomer }
+  claim if shortfall <= 0 { result.is_empty() }
+  claim if result.last() is some(last) { result.sum(victim => victim.size) - last.size < shortfall }
+
+  spec rest = start.after(nodes_of(result))
+  claim start.drops(nodes_of(result))
+  claim rest.shortfall == shortfall - result.sum(victim => victim.size)
+  claim rest.shortfall <= 0 or (newcomer is some(node) and rest.is_next(node))
+
   var victims = List<Candidate>(), freed = 0
   spec var left = start
   while freed < shortfall {
@@ -286,22 +314,18 @@ pub fn Ledger.admit(
     invariant left.shortfall <= left.sizes.sum()
     invariant freed == victims.sum(victim => victim.size)
     invariant @is_sound() and @history.differs_only_in_states(old @history)
-    invariant every other: Node {
-      @history.is_saved(other)
-        == (other == node or ((old @history).is_saved(other) and not is_among(other, victims)))
+    invariant every node: Node {
+      @history.is_saved(node) == ((old @history).is_saved(node) and not is_among(node, victims))
     }
 
-    invariant took_out(old @ranking, @ranking, victims, node)
+    invariant took_out(old @ranking, @ranking, victims, none)
 
     prove any other in left.sizes { other > 0 }
     victim = @ranking.first() else panic("the ranked states take up at least the shortfall")
     proof first_is_next(self, left, victim)
-    @drop(victim.node)
-    if victim.node == node {
-      @restore(victims)
-      return none
-    }
+    if victim.node == newcomer { break }
 
+    @drop(victim.node)
     spec earlier = nodes_of(victims)
     victims.push(victim)
     prove nodes_of(victims) == earlier + [victim.node]
@@ -310,6 +334,11 @@ pub fn Ledger.admit(
   }
 
   victims
+}
+
+// The contest among the states that are saved now.
+pub spec fn Ledger.contest_for(self, shortfall: Int) -> Contest {
+  Contest { history: @history, sizes: @droppable_sizes(), shortfall }
 }
 
 // The contest that starts when a state is offered. Its size counts as 0 if it's pinned.
@@ -622,7 +651,7 @@ pub spec fn took_out(
   before: Ranking,
   after: Ranking,
   victims: [Candidate],
-  newcomer: Node,
+  newcomer: Node?,
 ) -> Bool {
   are_distinct(victims)
     and (every victim in victims {
