@@ -111,9 +111,8 @@ pub type Trie<Step: Key + Copy + Owned, State: Owned> {
         or @loose_ends.has(node)
     }
   }
-  claim every method {
-    @budget() == (old self).budget() and @window() == (old self).window()
-  }
+  claim every method { @window() == (old self).window() }
+  claim every method except [set_budget] { @budget() == (old self).budget() }
   // Only recording changes the sequences, their costs or their counts.
   claim every pub method except [record] {
     identical(@paths, old @paths)
@@ -569,6 +568,23 @@ pub fn Trie.offer(
 
   @shelf.put(node, state, size, pinned)
   :saved(dropped)
+}
+
+// Changes the budget. While the saved states don't fit it, they're dropped as for an offer. It
+// returns those that went, in order. It fails if the pinned states alone wouldn't fit.
+pub fn Trie.set_budget(edit self, budget: Size) -> List<Dropped<Step, State>> fails Problem {
+  claim never panics
+  claim terminates
+
+  if budget < @shelf.pinned_size { fail :pinned }
+
+  proof shelf.unpinned_sizes_add_up(@shelf, @ledger.droppable_sizes())
+  victims = @ledger.shed(@shelf.used - budget)
+  if @window_size is not none { @loose_ends.extend(victims.map(victim => victim.node)) }
+
+  dropped = hand_back(edit @shelf, @paths, victims)
+  @shelf.set_budget(budget)
+  dropped
 }
 
 // Takes the victims' states off the shelf.

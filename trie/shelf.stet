@@ -16,6 +16,12 @@ pub type Shelf<State: Owned> {
 
 pub fn Shelf.new(budget: Size) -> Shelf<State> { Shelf { budget, held: Map() } }
 
+pub fn Shelf.set_budget(edit self, budget: Size) {
+  proved require @used <= budget
+
+  @budget = budget
+}
+
 pub fn Shelf.put(edit self, node: Node, take state: State, size: Size, is_pinned: Bool) {
   proved require not @held.has(node), @used + size <= @budget
   claim @held.get(node) is some(held)
