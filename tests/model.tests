@@ -99,8 +99,7 @@ fn Model.offer(edit self, offered: Saved) -> Outcome<u8, Int> {
     return :already_held(offered.state)
   }
 
-  pinned_size = @saved.filter(one => one.is_pinned).sum(one => one.size)
-  if pinned_size + offered.size > @budget { return :no_room(offered.state) }
+  if @pinned_size() + offered.size > @budget { return :no_room(offered.state) }
 
   var saved = @saved + [offered], dropped = List<Dropped<u8, Int>>()
   while saved.sum(one => one.size) > @budget {
@@ -113,6 +112,20 @@ fn Model.offer(edit self, offered: Saved) -> Outcome<u8, Int> {
   @saved = saved
   :saved(dropped)
 }
+
+fn Model.set_budget(edit self, budget: Size) -> List<Dropped<u8, Int>> {
+  @budget = budget
+  var dropped = List<Dropped<u8, Int>>()
+  while @saved.sum(one => one.size) > budget {
+    victim = @next_to_go(@saved)
+    @saved.retain(one => one != victim)
+    dropped.push(Dropped { beginning: victim.beginning, state: victim.state })
+  }
+
+  dropped
+}
+
+fn Model.pinned_size(self) -> Int { @saved.filter(one => one.is_pinned).sum(one => one.size) }
 
 fn Model.find(self, beginning: [u8]) -> edit Saved? {
   @saved.first_where(one => one.beginning == beginning)
@@ -128,6 +141,7 @@ type Call =
   | offer(Word, Small, Bool)
   | set_pinned(Word, Bool)
   | remove(Word)
+  | set_budget(Small)
 
 type Pair { trie: Trie<u8, Int>, model: Model }
 
@@ -186,7 +200,16 @@ fn Pair.remove(edit self, beginning: [u8]) {
   }
 }
 
+fn Pair.set_budget(edit self, budget: Size) {
+  if @model.pinned_size() > budget {
+    expect @trie.set_budget(budget) fails :pinned
+  } else {
+    expect @trie.set_budget(budget) == @model.set_budget(budget)
+  }
+}
+
 fn Pair.expect_agreement(self) {
+  expect @trie.budget() == @model.budget
   expect @trie.used() == @model.saved.sum(one => one.size) and @trie.used() <= @model.budget
   expect @trie.saved_beginnings().sorted() == @model.saved.map(one => one.beginning).sorted()
   for one in @model.saved {
@@ -223,6 +246,7 @@ fn compare(budget: Size, calls: [Call], window: Window? = none) {
         pair.offer(Saved { beginning: steps_of(word), state, size, is_pinned })
       :set_pinned(word, is_pinned) => pair.set_pinned(steps_of(word), is_pinned)
       :remove(word) => pair.remove(steps_of(word))
+      :set_budget(size) => pair.set_budget(size)
     }
 
     pair.expect_agreement()
@@ -381,6 +405,39 @@ test "numbers near the limits agree with the model, with a window" {
   var rng = random.new(each(0..6))
   var pair = Pair.new(max_size, each(1, 3, max_size - 1, max_size))
   for state in 0..100 {
+    pair.call_near_limits(edit rng, state)
+    pair.expect_agreement()
+  }
+}
+
+// Sets the budget to about what's pinned, or what's used, or anything up to a limit.
+fn Pair.change_budget(edit self, edit rng: random.Rng, limit: Size) {
+  budget = match rng.below(6) {
+    0 => @model.pinned_size() + rng.below(3) - 1
+    1 => @model.saved.sum(one => one.size) + rng.below(3) - 1
+    2 => @model.saved.sum(one => one.size) / 2
+    else => up_to(edit rng, limit)
+  }
+
+  @set_budget(budget.clamp(0, max_size))
+  @expect_agreement()
+}
+
+test "crowded runs whose budget keeps changing agree with the model" {
+  var rng = random.new(each(0..8))
+  var pair = Pair.new(30, each(none, some(1), some(5), some(30)))
+  for state in 0..300 {
+    if rng.below(12) == 0 { pair.change_budget(edit rng, 40) }
+    pair.call_near_recent(edit rng, state, letters: 3)
+    pair.expect_agreement()
+  }
+}
+
+test "a budget that keeps changing near the limits agrees with the model" {
+  var rng = random.new(each(0..6))
+  var pair = Pair.new(max_size, each(none, some(3)))
+  for state in 0..100 {
+    if rng.below(8) == 0 { pair.change_budget(edit rng, max_size) }
     pair.call_near_limits(edit rng, state)
     pair.expect_agreement()
   }
