@@ -576,6 +576,43 @@ pub fn Trie.set_budget(edit self, budget: Size) -> List<Dropped<Step, State>> fa
   claim never panics
   claim terminates
 
+  spec before = old self
+
+  claim succeeds == (before.shelf.pinned_size <= budget)
+  claim if fails { (fails :pinned) and identical(self, before) }
+  claim if succeeds { @budget() == budget }
+
+  // If the states fit, none is dropped.
+  claim if before.used() <= budget { succeeds and result.is_empty() and @used() == before.used() }
+
+  // Each state that goes is of least worth at its turn, and space is still short then.
+  claim if succeeds {
+    before.ledger.contest_for(before.used() - budget).is_settled_by(before.nodes_of(result))
+  }
+
+  // The last state to go couldn't have stayed.
+  claim if succeeds and result.last() is some(last) {
+    before.held_at(last.beginning) is some(held) and @used() + held.size > budget
+  }
+
+  // Each state in the list was held for that beginning, wasn't pinned, and has gone.
+  claim if succeeds {
+    every gone in result {
+      before.held_at(gone.beginning) is some(held)
+        and identical(gone.state, held.state)
+        and not held.is_pinned
+        and @held_at(gone.beginning) is none
+    }
+  }
+
+  // None is in the list twice, and any other state is as it was.
+  claim if succeeds { result.all_distinct(gone => gone.beginning) }
+  claim every other: List<Step> {
+    @holds_the_same(before, other) or (succeeds and any gone in result { gone.beginning == other })
+  } by {
+    paths.one_beginning_for(@paths, other)
+  }
+
   if budget < @shelf.pinned_size { fail :pinned }
 
   proof shelf.unpinned_sizes_add_up(@shelf, @ledger.droppable_sizes())

@@ -278,6 +278,8 @@ pub fn Ledger.admit(
   @save(node)
   if not is_pinned { @rank(node, size) }
 
+  prove @droppable_sizes() == start.sizes
+  prove @contest_for(shortfall) == start
   victims = @shed(shortfall, newcomer: node)
   if victims.sum(victim => victim.size) >= shortfall { return victims }
 
@@ -304,7 +306,8 @@ pub fn Ledger.shed(edit self, shortfall: Int, newcomer: Node? = none) -> List<Ca
   spec rest = start.after(nodes_of(result))
   claim start.drops(nodes_of(result))
   claim rest.shortfall == shortfall - result.sum(victim => victim.size)
-  claim rest.shortfall <= 0 or (newcomer is some(node) and rest.is_next(node))
+  claim rest.shortfall <= 0
+    or (newcomer is some(node) and rest.is_next(node) and @ranking.size_of(node) > 0)
 
   var victims = List<Candidate>(), freed = 0
   spec var left = start
