@@ -36,6 +36,9 @@ fn main() {
   fading.record(steps, [4, 30])
   fading.record(steps[1..], [30], requests: 3)
   Console.print("{fading.request_count([])} of {fading.window() else 0} count, in {fading.step_count()} step")
+
+  _ = fading.offer(steps[1..], Image { pixels: [3] }, 60)
+  for gone in fading.set_budget(59) { Console.print("dropped {gone.state.pixels} to fit {fading.budget()}") }
 }
 END
 
@@ -45,6 +48,7 @@ dropped [1] after 1
 2 done, costing [4, 30]
 0 of 100 used
 2 of 2 count, in 1 step
+dropped [3] to fit 59
 END
 
 stet release
