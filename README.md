@@ -40,6 +40,9 @@ fn main() {
   resume = trie.lookup(steps)
   Console.print("from {resume.state else "the start"}")  // from denoised.raw
   Console.print("run {resume.remaining.join(", ")}")     // run sharpen
+
+  // Another job needs the disk. This would fail if the pinned states alone took up more than 50.
+  for gone in trie.set_budget(50) { Console.print("delete {gone.state}") }  // delete denoised.raw
 }
 ```
 
@@ -56,13 +59,14 @@ that's held. Costs and sizes are whole numbers from 0 up, in units that you choo
 | `record(steps, costs, requests = 1)` | Adds a sequence and counts requests for it. A step keeps its latest cost, and `requests: 0` counts none. With a window, it ends by forgetting the steps that aren't needed. |
 | `lookup(steps)` | Returns the deepest `state` on the way, how many steps are `done`, and those `remaining`. It counts no request. |
 | `offer(beginning, state, size, pinned = false)` | Offers the state for a beginning of a recorded sequence. The result is `:saved(dropped)`, `:already_held(state)`, `:not_worth_it(state)`, `:no_room(state)` or, if those steps aren't recorded, `:not_recorded(state)`. |
+| `set_budget(budget)` | Changes the budget to any size from 0 to 2^56, and returns the states that were dropped to fit it, in order, each with its `beginning`. If the pinned states alone wouldn't fit, it fails with `:pinned` and changes nothing. |
 | `pin(beginning)`, `unpin(beginning)` | Keeps a saved state from being dropped, or lets it be. A pinned state still counts against the budget. |
 | `remove(beginning)` | Takes out an unpinned state, as you would to replace it. |
 | `checkpoint(beginning)` | Returns a saved state's size, the rework that it spares, and whether it's pinned. |
 | `known_costs(steps)` | Returns the recorded costs, so that a run can record steps that it skipped. |
 | `request_count(beginning)` | Returns how many requests count at or beneath a beginning, or 0 if it isn't recorded. |
 | `step_count()` | Returns how many steps are recorded, with a shared step counted once. |
-| `saved_beginnings()`, `used()`, `budget()`, `window()` | Say what's held, and how the trie was made. |
+| `saved_beginnings()`, `used()`, `budget()`, `window()` | Say what's held, and what the budget and the window are. |
 
 ## What gets dropped
 A state's worth is
@@ -72,6 +76,10 @@ A state's worth is
 While space is short, the unpinned state of least worth is dropped, and its neighbors are weighed
 again. An offered state is weighed with the others. If its own turn comes, it's declined and nothing
 is dropped. The rule is greedy, so it may miss the best possible set of states.
+
+A lower budget drops states by the same rule, until the rest fit, and raising it brings none back.
+Setting it counts no request, and fades and forgets nothing. With a window, the next recording
+forgets the steps that only the dropped states needed.
 
 ## The window
 Without a window, every request counts and every step stays recorded for as long as the trie lives.
@@ -112,8 +120,8 @@ For example, tests/window.tests edits 30 photos in turn, with 30 reruns each and
 **Worth**
 - The rework that `checkpoint` reports is always what the state's loss would add now, to the work of
   all the requests that count. trie/rework.stet defines that, as `loss`.
-- Each state that an offer drops is of least worth at its turn, among the unpinned states that have
-  a size. Worths are compared without rounding. trie/contest.stet states the rule.
+- Each state that an offer or a lower budget drops is of least worth at its turn, among the unpinned
+  states that have a size. Worths are compared without rounding. trie/contest.stet states the rule.
 - A state only goes while space is still short, so the last one to go couldn't have stayed.
 
 **Offers**
@@ -124,6 +132,13 @@ For example, tests/window.tests edits 30 photos in turn, with 30 reruns each and
   pinned one is saved, and a plain one is only declined if its own turn to go comes first.
 - An offer that's not worth it, has no room or isn't recorded leaves every saved state as it was.
 - The `dropped` list has just the states that went, each once and with its own beginning.
+
+**Changing the budget**
+- `set_budget` fails just if the pinned states add up to more than the new budget, and then it
+  changes nothing. Otherwise that's the budget, and no other call changes it.
+- If the saved states fit, even exactly, none is dropped.
+- Its list has just the states that went, each once and with its own beginning. Every other state is
+  as it was, and none comes back.
 
 **Recording and reading**
 - `record` fails just if the costs don't match the steps or a total would be too large, and then it
@@ -157,11 +172,13 @@ For example, tests/window.tests edits 30 photos in turn, with 30 reruns each and
 - Which state goes when worths tie, and so whether an offer that ties is declined. That includes
   when each beginning was last requested.
 - That memory and the time of a run stay level with a window (test/endless.sh).
+- That changing the budget is quick with many states held (test/budget.sh).
 - That a program with other types can add the package and be released (test/importer.sh).
 
 tests/model.tests also compares every call with a slow model, which reruns every request without
 each state. That checks the proofs' definition of worth too. Its runs include windows, ties, long
-sequences, siblings that come and go, and costs, requests and sizes at their limits.
+sequences, siblings that come and go, changing budgets, and costs, requests and sizes at their
+limits.
 
 ## Speed
 A call takes time for each step that it's given. Saving or dropping a state also takes time for each
@@ -174,6 +191,10 @@ microseconds each and 500 MB in all. An offer just above 100,000 saved states ta
 
 A state at every step of one long sequence takes time by the square of its length. So does a single
 offer that outweighs all those states: 6 ms for 1,000 of them, and 0.7 s for 10,000.
+
+Setting a budget that the states fit takes the same time however many are held. A lower one takes
+the time of dropping each state that goes. In bench/budget.stet, with 100,000 states, a million
+changes that drop none take about 15 ms in all, and one that drops them all takes about 0.15 s.
 
 With a window, a recording also takes time for each step that it forgets, and for each step of each
 batch of requests that fades, however many requests that has. A batch that fades a little at a time
