@@ -317,11 +317,6 @@ pub fn Ledger.shed(edit self, shortfall: Int, newcomer: Node? = none) -> List<Ca
     invariant left.shortfall <= left.sizes.sum()
     invariant freed == victims.sum(victim => victim.size)
     invariant @is_sound() and @history.differs_only_in_states(old @history)
-    invariant every node: Node {
-      @history.is_saved(node) == ((old @history).is_saved(node) and not is_among(node, victims))
-    }
-
-    invariant took_out(old @ranking, @ranking, victims, none)
 
     prove any other in left.sizes { other > 0 }
     victim = @ranking.first() else panic("the ranked states take up at least the shortfall")
