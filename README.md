@@ -118,38 +118,40 @@ For example, tests/window.tests edits 30 photos in turn, with 30 reruns each and
 - A pinned state stays as it is until it's unpinned.
 
 **Worth**
-- The rework that `checkpoint` reports is always what the state's loss would add now, to the work of
-  all the requests that count. trie/rework.stet defines that, as `loss`.
+- The rework that `checkpoint` reports is never out of date. It's the extra work that the requests
+  that count would take without that state (`loss`, in trie/rework.stet).
 - Each state that an offer or a lower budget drops is of least worth at its turn, among the unpinned
-  states that have a size. Worths are compared without rounding. trie/contest.stet states the rule.
+  states of size 1 or more. Worths are compared without rounding (trie/contest.stet).
 - A state only goes while space is still short, so the last one to go couldn't have stayed.
 
 **Offers**
-- An offered state is always either saved or handed back. It comes back as not recorded just if no
-  recorded sequence has that beginning.
-- A state that fits, for a recorded beginning that has none, is saved and nothing is dropped.
-- Such an offer has no room just if it's larger than what the pinned states leave. Otherwise a
-  pinned one is saved, and a plain one is only declined if its own turn to go comes first.
+- An offered state is always either saved or handed back. It comes back as not recorded exactly when
+  its beginning isn't recorded.
+- When the beginning is recorded and has no state yet:
+  - A state that fits the free space is saved, and nothing is dropped.
+  - There's no room exactly when it's larger than what the pinned states leave of the budget.
+  - Otherwise a pinned offer is saved, and an unpinned one is declined only if its own turn to be
+    dropped comes before there's space.
 - An offer that's not worth it, has no room or isn't recorded leaves every saved state as it was.
 - The `dropped` list has just the states that went, each once and with its own beginning.
 
 **Changing the budget**
-- `set_budget` fails just if the pinned states add up to more than the new budget, and then it
-  changes nothing. Otherwise that's the budget, and no other call changes it.
+- `set_budget` fails exactly when the pinned states add up to more than the new budget, and then it
+  changes nothing. Otherwise it sets the budget, which no other call changes.
 - If the saved states fit, even exactly, none is dropped.
 - Its list has just the states that went, each once and with its own beginning. Every other state is
   as it was, and none comes back.
 
 **Recording and reading**
-- `record` fails just if the costs don't match the steps or a total would be too large, and then it
-  changes nothing. With a window, only the total of the costs can be too large.
+- `record` fails exactly when there isn't one cost for each step, or the recorded costs would add up
+  to more than 2^63 - 1, or, without a window, the requests would. It then changes nothing.
 - Otherwise it sets the costs of those steps and counts the requests for that sequence. Without a
   window, it changes no other cost or count. No other call changes a cost or a count, or forgets a
   step.
 - `checkpoint`, `known_costs`, `request_count`, `step_count`, `saved_beginnings` and `used` return
   exactly what's held and recorded.
-- `pin` and `unpin` fail just if no state is saved there, and `remove` just if it's pinned. Each
-  failure is the `Problem` that names its cause.
+- `pin` and `unpin` fail exactly when no state is saved there, and `remove` exactly when the state
+  is pinned. Each failure is the `Problem` that names its cause.
 
 **Fading and forgetting**
 - With a window of N, the requests that count are exactly the latest N, or all if there are fewer.
@@ -158,22 +160,31 @@ For example, tests/window.tests edits 30 photos in turn, with 30 reruns each and
 - With a window, a successful recording leaves just its own steps, those of a request that counts,
   and those that lead to a saved state. Each has its latest cost.
 
-**Every call ends, and none panics,** whatever its costs, counts and sizes, unless memory runs out.
+**Every call ends, and none panics,** if its numbers are in range and memory doesn't run out. A cost
+can't be negative. A size, a budget or a count of requests is from 0 to 2^56, and a window from 1
+to 2^56. Any other number panics at your call, so check one that you work out, such as the disk's
+free space less a reserve.
 
 ### Where the proofs stop
-- They're for the step and state types of the demo and the benchmarks.
-- `stet add` doesn't use the claims, so it still counts the package's `panic` calls, guards and
-  loops. The guards are still checked at run time, and a program that says `must not panic` or
-  `must terminate` can't use the package. Nor does a program's own `claim never panics` or
-  `claim terminates` prove over all of its calls.
+- The rules above are proved for Int steps and states. Other types run the same code.
+- Your program's release proves part of the package again, for your own types, and that can fail.
+  Today it fails if a step is an `Int?` or holds an array, such as a `[u8; 32]` digest (REVIEWS.md).
+  A digest works as hex Text.
+- Your program can't rely on the proof that every call ends and none panics. `stet add` still warns
+  of panics and loops, and the guards are still checked at run time. A program that says
+  `must not panic` or `must terminate` can't use the package, and its own `claim never panics` or
+  `claim terminates` won't prove over all of the package's calls.
 - The trie takes your word for each state, size and cost.
 
 ## What's only tested
 - Which state goes when worths tie, and so whether an offer that ties is declined. That includes
   when each beginning was last requested.
-- That memory and the time of a run stay level with a window (test/endless.sh).
+- That memory and the time of a run stay level with a window, when costs are steady and the budget
+  is full (test/endless.sh). If a shared step's cost keeps changing, runs get slower as states build
+  up beneath it. States of size 0 are never dropped, so they keep taking memory.
 - That changing the budget is quick with many states held (test/budget.sh).
-- That a program with other types can add the package and be released (test/importer.sh).
+- That a program can add the package and be released, for one other pair of step and state types
+  (test/importer.sh).
 
 tests/model.tests also compares every call with a slow model, which reruns every request without
 each state. That checks the proofs' definition of worth too. Its runs include windows, ties, long
