@@ -121,3 +121,15 @@ test "a state that's handed back doesn't have to be copyable" {
   _ = trie.offer("", Buffer { id: 1 }, 1)
   expect trie.set_budget(0) is [gone] and gone.state.id == 1
 }
+
+test "a refused budget and a refused removal each give their own reason" {
+  var trie = Letters.new(100)
+  run(edit trie, "a", size: 10)
+  trie.pin("a")
+  run(edit trie, "b", size: 90)
+  expect trie.set_budget(9) fails problem
+    and "{problem}" == "the pinned states wouldn't fit that budget"
+  expect trie.used() == 100 and trie.budget() == 100
+  expect trie.remove("a") fails reason and "{reason}" == "a pinned state can't be removed"
+  expect dropped_by(edit trie, 10) == ["b"]
+}
