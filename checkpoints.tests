@@ -10,6 +10,7 @@ test "a sequence needs one cost for each step" {
   var trie = Trie<Text, Text>.new(10)
   expect trie.record(["load", "blur"], [5]) fails :costs_mismatch
   expect trie.record(["load"], [5, 7]) fails :costs_mismatch
+  expect "{Problem.costs_mismatch}" == "a sequence needs exactly one cost for each step"
   expect trie.known_costs(["load"]) == []
 }
 

@@ -155,7 +155,9 @@ fn Pair.record(edit self, steps: [u8], costs: [Cost], requests: Size) {
   total_cost = all_costs.values().sum(cost => i128(cost))
   total_requests = i128(@model.requests.values().sum()) + requests
   if total_cost > Int.max_value() or (@model.window is none and total_requests > Int.max_value()) {
-    expect @trie.record(steps, costs, requests) fails :totals_too_large
+    expect @trie.record(steps, costs, requests) fails problem
+      and problem == :totals_too_large
+      and "{problem}" == "the recorded costs or requests would add up to more than an Int holds"
   } else {
     @trie.record(steps, costs, requests)
     @model.costs = all_costs
@@ -187,13 +189,17 @@ fn Pair.set_pinned(edit self, beginning: [u8], is_pinned: Bool) {
     if is_pinned { @trie.pin(beginning) } else { @trie.unpin(beginning) }
   } else {
     expect @trie.pin(beginning) fails :not_saved
-    expect @trie.unpin(beginning) fails :not_saved
+    expect @trie.unpin(beginning) fails problem
+      and problem == :not_saved
+      and "{problem}" == "no state is saved for those steps"
   }
 }
 
 fn Pair.remove(edit self, beginning: [u8]) {
   if @model.find(beginning)?.is_pinned == true {
-    expect @trie.remove(beginning) fails :pinned
+    expect @trie.remove(beginning) fails problem
+      and problem == :pinned
+      and "{problem}" == "a pinned state can't be removed"
   } else {
     expect @trie.remove(beginning) == @model.find(beginning)?.state
     @model.saved.retain(one => one.beginning != beginning)
@@ -202,7 +208,9 @@ fn Pair.remove(edit self, beginning: [u8]) {
 
 fn Pair.set_budget(edit self, budget: Size) {
   if @model.pinned_size() > budget {
-    expect @trie.set_budget(budget) fails :pinned
+    expect @trie.set_budget(budget) fails problem
+      and problem == :pinned
+      and "{problem}" == "the pinned states wouldn't fit that budget"
   } else {
     expect @trie.set_budget(budget) == @model.set_budget(budget)
   }
