@@ -1,10 +1,7 @@
 # Notes
 
 ## Open questions about the spec
-- **What should a budget below the pinned states' total do?** The owner asked for any size from 0
-  up, but that one would break rule 3 or rule 4. So `set_budget` fails with `:pinned` and changes
-  nothing, and the caller can unpin some states or ask for more. It could instead drop all that it
-  can and stop at the pinned total, but the budget then wouldn't be the one that was asked for.
+None.
 
 ## Rules that must always hold
 1. A state that I get back is the one that I offered for an exact beginning of my sequence, and the

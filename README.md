@@ -59,7 +59,7 @@ that's held. Costs and sizes are whole numbers from 0 up, in units that you choo
 | `record(steps, costs, requests = 1)` | Adds a sequence and counts requests for it. A step keeps its latest cost, and `requests: 0` counts none. With a window, it ends by forgetting the steps that aren't needed. |
 | `lookup(steps)` | Returns the deepest `state` on the way, how many steps are `done`, and those `remaining`. It counts no request. |
 | `offer(beginning, state, size, pinned = false)` | Offers the state for a beginning of a recorded sequence. The result is `:saved(dropped)`, `:already_held(state)`, `:not_worth_it(state)`, `:no_room(state)` or, if those steps aren't recorded, `:not_recorded(state)`. |
-| `set_budget(budget)` | Changes the budget to any size from 0 to 2^56, and returns the states that were dropped to fit it, in order, each with its `beginning`. If the pinned states alone wouldn't fit, it fails with `:pinned` and changes nothing. |
+| `set_budget(budget)` | Changes the budget to any size from 0 to 2^56, and returns the states that were dropped to fit it, in order, each with its `beginning`. If the pinned states alone wouldn't fit, it fails with `:pinned_over_budget` and changes nothing. |
 | `pin(beginning)`, `unpin(beginning)` | Keeps a saved state from being dropped, or lets it be. A pinned state still counts against the budget. |
 | `remove(beginning)` | Takes out an unpinned state, as you would to replace it. |
 | `checkpoint(beginning)` | Returns a saved state's size, the rework that it spares, and whether it's pinned. |

@@ -25,7 +25,7 @@ pub type Cost = ledger.Cost
 pub type Window = Size where it >= 1
 
 // Why a call was refused. A call that fails changes nothing.
-pub type Problem = costs_mismatch | totals_too_large | not_saved | pinned
+pub type Problem = costs_mismatch | totals_too_large | not_saved | pinned | pinned_over_budget
 
 Problem is Shown {
   fn text(self) -> Text {
@@ -34,6 +34,7 @@ Problem is Shown {
       :totals_too_large => "the recorded costs or requests would add up to more than an Int holds"
       :not_saved => "no state is saved for those steps"
       :pinned => "a pinned state can't be removed"
+      :pinned_over_budget => "the pinned states wouldn't fit that budget"
     }
   }
 }
@@ -579,7 +580,7 @@ pub fn Trie.set_budget(edit self, budget: Size) -> List<Dropped<Step, State>> fa
   spec before = old self
 
   claim succeeds == (before.shelf.pinned_size <= budget)
-  claim if fails { (fails :pinned) and identical(self, before) }
+  claim if fails { (fails :pinned_over_budget) and identical(self, before) }
   claim if succeeds { @budget() == budget }
 
   // If the states fit, none is dropped.
@@ -613,7 +614,7 @@ pub fn Trie.set_budget(edit self, budget: Size) -> List<Dropped<Step, State>> fa
     paths.one_beginning_for(@paths, other)
   }
 
-  if budget < @shelf.pinned_size { fail :pinned }
+  if budget < @shelf.pinned_size { fail :pinned_over_budget }
 
   proof shelf.unpinned_sizes_add_up(@shelf, @ledger.droppable_sizes())
   victims = @ledger.shed(@shelf.used - budget)

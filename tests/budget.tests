@@ -108,7 +108,7 @@ test "a budget below the pinned states' total is refused, and nothing is dropped
   var trie = Letters.new(10)
   for steps in ["a", "b", "c"] { run(edit trie, steps, size: 2) }
   for steps in ["a", "b"] { trie.pin(steps) }
-  expect trie.set_budget(each(0, 3)) fails :pinned
+  expect trie.set_budget(each(0, 3)) fails :pinned_over_budget
   expect trie.budget() == 10 and trie.used() == 6
   trie.unpin("b")
   expect dropped_by(edit trie, 3) == ["c", "b"]

@@ -209,7 +209,7 @@ fn Pair.remove(edit self, beginning: [u8]) {
 fn Pair.set_budget(edit self, budget: Size) {
   if @model.pinned_size() > budget {
     expect @trie.set_budget(budget) fails problem
-      and problem == :pinned
+      and problem == :pinned_over_budget
       and "{problem}" == "the pinned states wouldn't fit that budget"
   } else {
     expect @trie.set_budget(budget) == @model.set_budget(budget)
