@@ -12,13 +12,18 @@ stet add "$package" local/checkpoints
 
 cat >src/main.stet <<'END'
 import local/checkpoints { Trie }
+import sha256
 
-data Filter { name: Text, strength: u8 }
+data Filter { name: Text, strength: u8, source: [u8; 32] }
 unique type Image { pixels: List<Int> }
 
 fn main() {
   var trie = Trie<Filter, Image>.new(100)
-  steps: List<Filter> = [Filter { name: "blur", strength: 1 }, Filter { name: "crop", strength: 2 }]
+  source = sha256.sha256("photo")
+  steps: List<Filter> = [
+    Filter { name: "blur", strength: 1, source },
+    Filter { name: "crop", strength: 2, source },
+  ]
   trie.record(steps, [4, 30])
   _ = trie.offer(steps[..1], Image { pixels: [1] }, 60)
   if trie.offer(steps, Image { pixels: [2] }, 60) is :saved([gone]) {
