@@ -167,9 +167,8 @@ free space less a reserve.
 
 ### Where the proofs stop
 - The rules above are proved for Int steps and states. Other types run the same code.
-- Your program's release proves part of the package again, for your own types, and that can fail.
-  Today it fails if a step is an `Int?` or holds an array, such as a `[u8; 32]` digest (REVIEWS.md).
-  A digest works as hex Text.
+- Your program's release proves part of the package again, for your own types. No type is known to
+  fail that, but only some have been tried (see below).
 - Your program can't rely on the proof that every call ends and none panics. `stet add` still warns
   of panics and loops, and the guards are still checked at run time. A program that says
   `must not panic` or `must terminate` can't use the package, and its own `claim never panics` or
@@ -183,8 +182,8 @@ free space less a reserve.
   is full (test/endless.sh). If a shared step's cost keeps changing, runs get slower as states build
   up beneath it. States of size 0 are never dropped, so they keep taking memory.
 - That changing the budget is quick with many states held (test/budget.sh).
-- That a program can add the package and be released, for one other pair of step and state types
-  (test/importer.sh).
+- That a program can add the package and be released (test/importer.sh). slow/step-types.sh tries
+  16 types of step, with digests, other arrays, optionals, lists, tuples, records and variants.
 
 tests/model.tests also compares every call with a slow model, which reruns every request without
 each state. That checks the proofs' definition of worth too. Its runs include windows, ties, long

@@ -1,5 +1,6 @@
 // The shape of the trie. It gives a number to each beginning of the sequences that were added.
 
+import ./edges { Edge, Edges }
 import ./numbering { Numbering }
 
 // Stands for one beginning. Once that's removed, its number may go to another.
@@ -8,33 +9,22 @@ pub type Node = Size
 // The beginning that has no steps.
 pub const root: Node = 0
 
-type Edge { parent: Node, step: Size }
-
 spec data Beginnings<Step: Key + Copy + Owned> { items: List<List<Step>> }
 
 pub type Paths<Step: Key + Copy + Owned> {
   // Each step is stored once, and an edge has its number.
   steps: Numbering<Step> = Numbering.new(),
-  edges: Numbering<Edge> = Numbering.new(),  // The edge with number n leads to node n + 1.
-  step_uses: List<Size> = [],                // How many edges have each step.
-  child_counts: List<Size> = [0],
+  edges: Edges = Edges.new(),  // The edge with number n leads to node n + 1.
   // What each node stands for.
   beginnings: ProofOnly<Beginnings<Step>> = proof_only(Beginnings { items: [[]] }),
 }
-  claim @step_uses.size == @steps.limit() and @child_counts.size == @edges.limit() + 1
-  claim @beginnings.items.size == @child_counts.size and @beginnings.items[root].size == 0
+  claim @beginnings.items.size == @edges.numbering.limit() + 1 and @beginnings.items[root].size == 0
   claim every number: Size {
     if @edges.get(number) is some(edge) {
       @has(edge.parent)
         and @steps.get(edge.step) is some(step)
         and @beginning_of(number + 1) == @beginning_of(edge.parent) + [step]
     }
-  }
-  claim every node, count in @child_counts {
-    count == @edges.key_list().count(edge => edge.parent == node)
-  }
-  claim every number, uses in @step_uses {
-    uses == @edges.key_list().count(edge => edge.step == number)
   }
 
 pub fn Paths.new() -> Paths<Step> {
@@ -45,28 +35,28 @@ pub fn Paths.new() -> Paths<Step> {
 }
 
 // Every node is below this.
-pub fn Paths.node_limit(self) -> Size { @child_counts.size }
+pub fn Paths.node_limit(self) -> Size { @edges.numbering.limit() + 1 }
 
 // Returns the number of nodes besides the root.
-pub fn Paths.step_count(self) -> Size { @edges.count() }
+pub fn Paths.step_count(self) -> Size { @edges.numbering.count() }
 
-pub fn Paths.has(self, node: Node) -> Bool { node == root or @edges.has(node - 1) }
+pub fn Paths.has(self, node: Node) -> Bool { node == root or @edges.numbering.has(node - 1) }
 
 // Whether it's a node with no children. The root never counts as one.
 pub fn Paths.is_leaf(self, node: Node) -> Bool {
-  node != root and @has(node) and @child_counts[node] == 0
+  node != root and @has(node) and not @edges.has_any_from(node)
 }
 
 pub fn Paths.parent(self, node: Node) -> Node {
   proved require node != root and @has(node)
   claim result == @parent_of(node) and @has(result)
 
-  @edges.key(node - 1).parent
+  @edges.numbering.key(node - 1).parent
 }
 
 pub inline fn Paths.child(self, parent: Node, step: Step) -> Node? {
   edge = Edge { parent, step: try @steps.find(step) }
-  (try @edges.find(edge)) + 1
+  (try @edges.numbering.find(edge)) + 1
 }
 
 // Adds a sequence, and returns the node that each of its steps leads to.
@@ -94,20 +84,8 @@ fn Paths.child_or_add(edit self, parent: Node, step: Step) -> Node {
   claim every node: Node { node == result or @has(node) == (old self).has(node) }
 
   if @child(parent, step) is some(node) { return node }
-  proof edges_are_in_range(self)
   number = @steps.find(step) else @steps.add(step)
-  if number == @step_uses.size { @step_uses.push(0) }
-  prove @step_uses[number] == @edges.key_list().count(edge => edge.step == number) <= @edges.count()
-  @step_uses[number] += 1
-
   node = @edges.add(Edge { parent, step: number }) + 1
-  if node == @child_counts.size { @child_counts.push(0) }
-  prove every other, count in @child_counts {
-    count == (old @edges).key_list().count(edge => edge.parent == other)
-  }
-
-  prove @child_counts[parent] <= (old @edges).count()
-  @child_counts[parent] += 1
   @beginnings = proof_only(@beginnings.with_child(parent, step, node))
   node
 }
@@ -123,11 +101,10 @@ pub fn Paths.remove(edit self, leaf: Node) {
     }
   }
 
-  edge = @edges.key(leaf - 1)
-  @edges.remove(leaf - 1)
-  @child_counts[edge.parent] -= 1
-  @step_uses[edge.step] -= 1
-  if @step_uses[edge.step] == 0 { @steps.remove(edge.step) }
+  proof edges.all_are_counted(@edges)
+  step = @edges.numbering.key(leaf - 1).step
+  is_step_shared = @edges.remove(leaf - 1)
+  if not is_step_shared { @steps.remove(step) }
 }
 
 pub fn Paths.find(self, beginning: [Step]) -> Node? {
@@ -178,7 +155,7 @@ pub fn Paths.steps_to(self, node: Node) -> List<Step> {
     decreases @beginning_of(at).size
     invariant @has(at) and @beginning_of(at) + beginning.reversed() == @beginning_of(node)
 
-    edge = @edges.key(at - 1)
+    edge = @edges.numbering.key(at - 1)
     beginning.push(@steps.key(edge.step))
     at = edge.parent
   }
@@ -213,7 +190,7 @@ pub spec fn Paths.nodes(self) -> List<Int> {
   claim result.size == @step_count() and result.all_distinct(node => node)
   claim every node: Node { result.has(node) == (node != root and @has(node)) }
 
-  @edges.key_list().map(edge => Int(@edges.find(edge) else 0) + 1)
+  @edges.numbering.key_list().map(edge => Int(@edges.numbering.find(edge) else 0) + 1)
 }
 
 // No node's beginning has more steps than this.
@@ -268,18 +245,6 @@ pub spec fn Paths.grew_from(self, before: Paths<Step>) -> Bool {
   }
 }
 
-proof fn edges_are_in_range<Step: Key + Copy + Owned>(paths: Paths<Step>) {
-  claim paths.edges.key_list().count(edge => edge.parent == paths.child_counts.size) == 0
-  claim paths.edges.key_list().count(edge => edge.step == paths.step_uses.size) == 0
-
-  prove every edge in paths.edges.key_list() {
-    paths.edges.find(edge) is some(number)
-      and paths.edges.get(number) == edge
-      and edge.parent < paths.child_counts.size
-      and edge.step < paths.step_uses.size
-  }
-}
-
 // A beginning leads to any node that stands for it.
 pub proof fn nodes_stand_for<Step: Key + Copy + Owned>(paths: Paths<Step>, beginning: [Step]) {
   decreases beginning.size
@@ -314,6 +279,8 @@ pub proof fn leaves_have_no_children<Step: Key + Copy + Owned>(paths: Paths<Step
   claim every node: Node {
     paths.has(paths.parent_of(node)) and not paths.is_leaf(paths.parent_of(node))
   }
+
+  edges.all_are_counted(paths.edges)
 }
 
 // Adding a path makes no leaf but its end, and that's the only one that can be on it.
@@ -342,9 +309,7 @@ pub spec fn Paths.some_child(self, node: Node) -> Node {
   require node != root and @has(node) and not @is_leaf(node)
   claim result != root and @has(result) and @parent_of(result) == node
 
-  edge = @edges.key_list().first_where(edge => edge.parent == node) else return root
-  number = @edges.find(edge) else return root
-  number + 1
+  @edges.some_from(node) + 1
 }
 
 // No two beginnings share a node.
