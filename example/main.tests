@@ -1,0 +1,72 @@
+import checkpoints { Window }
+import system { FakeLog, FakeStdout }
+
+test "the example prints what its comments say" {
+  var stdout = FakeStdout.new()
+  code = with Console = edit stdout, Log = FakeLog.new() { main() }
+  expect code == 0
+  expect stdout.out.utf8_lossy().trim() == """
+    delete decoded.raw
+    from denoised.raw
+    run sharpen
+    delete denoised.raw
+    """
+}
+
+// A program that follows the example, and the files that it has on its disk.
+type Program { trie: Trie<Text, Text>, files: Set<Text> = Set() }
+
+fn Program.new(budget: Size, window: Window?) -> Program {
+  Program { trie: Trie.new(budget, window) }
+}
+
+// Keeps a run's result, and returns the files that were deleted.
+fn Program.keep(edit self, beginning: [Text], costs: [Cost], size: Size = 1) -> List<Text> {
+  file = "{beginning.last() else "start"}.raw"
+  @files.add(file)
+  var stdout = FakeStdout.new(), deleted = List<Text>()
+  with Console = edit stdout { keep(edit @trie, beginning, costs, file, size) }
+  for line in stdout.out.utf8_lossy().lines() {
+    gone = line.strip_prefix("delete ") else panic("it only prints what it deletes")
+    expect @files.swap_remove(gone)
+    deleted.push(gone)
+  }
+
+  deleted
+}
+
+test "of two overlapping runs, the first one's file is held and no other is left" {
+  var program = Program.new(100, window: 50)
+  steps: List<Text> = ["decode", "denoise"]
+  for _ in 0..2 { program.trie.record(steps, [4, 30]) }
+  _ = program.keep(steps, [4, 30], 60)
+  [first] = program.files.keys() else panic("the first run's file is kept")
+  _ = program.keep(steps, [4, 30], 60)
+  expect program.trie.lookup(steps).state == first and program.files.keys() == [first]
+  expect program.trie.request_count(steps) == 2
+}
+
+test "a slow run's costly result pushes out a state that spares nothing" {
+  var program = Program.new(100, window: 50)
+  program.trie.record(["train"], [1_000_000])
+  for run in 1..=200 {
+    program.trie.record(["run {run}"], [1])
+    _ = program.keep(["run {run}"], [1])
+  }
+
+  stalest = copy program.trie.lookup(["run 101"]).state else panic("the latest 100 are held")
+  expect program.keep(["train"], [1_000_000]) == [stalest]
+  expect program.trie.request_count(["train"]) == 1
+  expect program.trie.checkpoint(["train"])?.rework == 1_000_000
+}
+
+test "a slow run doesn't put old costs back" {
+  var program = Program.new(100, window: each(1, 50))
+  steps: List<Text> = ["load", "train"]
+  program.trie.record(steps, [4, 1_000])
+  program.trie.record(["load", "peek"], [400, 1])
+  _ = program.keep(steps, [4, 1_000])
+  expect program.trie.known_costs(steps) == [400, 1_000]
+  expect program.trie.request_count(steps) == 1
+  expect program.trie.checkpoint(steps)?.rework == 1_400
+}
