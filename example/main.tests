@@ -70,3 +70,80 @@ test "a slow run doesn't put old costs back" {
   expect program.trie.request_count(steps) == 1
   expect program.trie.checkpoint(steps)?.rework == 1_400
 }
+
+// There are few steps and small numbers, so that runs overlap, fade and push each other out.
+type Small = Int where 0 <= it <= 4
+type Run = List<(Bool, Small)> where it.size <= 3
+type Event = start(Run) | finish_step(Small, Small, Small)
+
+fn steps_of(run: [(Bool, Small)]) -> List<Text> {
+  run.map(((is_blur, _)) => if is_blur { "blur" } else { "crop" })
+}
+
+fn costs_of(run: [(Bool, Small)]) -> List<Cost> { run.map(((_, cost)) => Cost(cost)) }
+
+// Has runs start and finish their steps in any order. `check` gets the program from before and
+// after each result is kept, and the part of the run that led to that.
+fn play(
+  budget: Size,
+  window: Small,
+  events: [Event],
+  check: fn(Program, Program, [(Bool, Small)]),
+) {
+  var program = Program.new(budget, Window.of(window)), runs = List<Run>()
+  for event in events {
+    match event {
+      :start(run) => {
+        program.trie.record(steps_of(run), costs_of(run))
+        runs.push(run)
+      }
+      :finish_step(age, done, size) => if runs.last_items(age + 1).first() is some(run) {
+        before = copy program
+        finished = run.first_items(done)
+        _ = program.keep(steps_of(finished), costs_of(finished), size)
+        check(before, program, finished)
+      }
+    }
+  }
+}
+
+test "the files that are left are just those that are held, each for one beginning" (
+  budget: Small,
+  window: Small,
+  events: List<Event>,
+) {
+  play(budget, window, events, (_, after, _) => {
+    held = after.trie.saved_beginnings().filter_map(steps => copy after.trie.lookup(steps).state)
+    expect held.sorted() == after.files.keys().sorted()
+  })
+}
+
+test "a result is kept with its run's costs for just the steps that were forgotten" (
+  budget: Small,
+  window: Small,
+  events: List<Event>,
+) {
+  play(budget, window, events, (before, after, run) => {
+    latest = before.trie.known_costs(steps_of(run))
+    costs = after.trie.known_costs(steps_of(run))
+    expect costs.size == run.size
+    for at, cost in costs { expect cost == (latest.get(at) else run[at].1) }
+  })
+}
+
+test "a request is counted again just if none counts" (
+  budget: Small,
+  window: Small,
+  events: List<Event>,
+) {
+  play(budget, window, events, (before, after, run) => {
+    expect after.trie.request_count(steps_of(run))
+      == max(before.trie.request_count(steps_of(run)), 1)
+    if before.trie.request_count(steps_of(run)) > 0 {
+      beginnings: List<List<Text>> = [[], ["blur"], ["crop"]]
+      for steps in beginnings {
+        expect after.trie.request_count(steps) == before.trie.request_count(steps)
+      }
+    }
+  })
+}
