@@ -23,6 +23,7 @@ None.
     recorded. Each has its latest cost. No other call forgets anything.
 13. Each state that a lower budget drops is of least worth at its turn, and dropping stops as soon
     as the rest fit. Each is handed back once, with its own beginning.
+14. With the README's example, each file that I offer is either held or deleted, and never both.
 
 ## Other rules
 - Dropping is greedy and per unit of size, even where that raises the total rework, and a dropped

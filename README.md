@@ -9,40 +9,47 @@ Add the package with `stet add PATH/TO/THIS/FOLDER local/checkpoints`.
 ```stet
 import local/checkpoints { Cost, Trie }
 
-// Offers a file, and deletes any that the trie doesn't keep.
-fn keep(edit trie: Trie<Text, Text>, beginning: [Text], costs: [Cost], file: Str, size: Size) {
-  var outcome = trie.offer(beginning, file, size)
+// Steps are Text here, and each state is the name of a file.
+type Results { trie: Trie<Text, Text>, files_written: Size = 0 }
 
-  // With a window, a slow run's steps may have been forgotten while other runs were recorded. Its
-  // request has been counted already, so it records them with none, and offers again.
-  if outcome is :not_recorded(back) {
-    trie.record(beginning, costs, requests: 0)
-    outcome = trie.offer(beginning, back, size)
+// Call this when a run has finished a step. It writes the result to a file, offers that, and
+// deletes each file that the trie hands back.
+fn Results.keep(edit self, beginning: [Text], costs: [Cost], size: Size) {
+  // With a window, a slow run's request may have faded, and its result would seem to spare nothing.
+  // So it's counted again. The run's own costs are only for the steps that have been forgotten.
+  if @trie.request_count(beginning) == 0 {
+    latest = @trie.known_costs(beginning)
+    @trie.record(beginning, latest + costs[latest.size..])
   }
 
-  match outcome {
+  // No name is used twice, so a file that's handed back is never one that's held.
+  @files_written += 1
+  file = "{@files_written}.raw"
+  Console.print("write {file}")
+
+  match @trie.offer(beginning, file, size) {
     :saved(dropped) => for gone in dropped { Console.print("delete {gone.state}") }
     :already_held(back) | :not_worth_it(back) | :no_room(back) => Console.print("delete {back}")
-    :not_recorded(_) => panic("the steps were just recorded")
+    :not_recorded(_) => panic("a request counts there, so the steps are recorded")
   }
 }
 
 fn main() {
-  // Steps and states are both Text here. The budget is 100, and the latest 50 requests count.
-  var trie = Trie<Text, Text>.new(100, window: 50)
-  trie.record(["decode", "denoise", "crop"], [4, 30, 1])
-  keep(edit trie, ["decode"], [4], "decoded.raw", 60)
+  // The budget is 100, and the latest 50 requests count.
+  var results = Results { trie: Trie.new(100, window: 50) }
+  results.trie.record(["decode", "denoise", "crop"], [4, 30, 1])
+  results.keep(["decode"], [4], 60)  // write 1.raw
 
   // There's no room for both, and the deeper state spares more.
-  keep(edit trie, ["decode", "denoise"], [4, 30], "denoised.raw", 60)  // delete decoded.raw
+  results.keep(["decode", "denoise"], [4, 30], 60)  // write 2.raw, delete 1.raw
 
   steps: List<Text> = ["decode", "denoise", "sharpen"]
-  resume = trie.lookup(steps)
-  Console.print("from {resume.state else "the start"}")  // from denoised.raw
+  resume = results.trie.lookup(steps)
+  Console.print("from {resume.state else "the start"}")  // from 2.raw
   Console.print("run {resume.remaining.join(", ")}")     // run sharpen
 
   // Another job needs the disk. This would fail if the pinned states alone took up more than 50.
-  for gone in trie.set_budget(50) { Console.print("delete {gone.state}") }  // delete denoised.raw
+  for gone in results.trie.set_budget(50) { Console.print("delete {gone.state}") }  // delete 2.raw
 }
 ```
 
@@ -50,8 +57,9 @@ demo/main.stet is a whole pipeline to start from. A step can be any value that c
 key, so give a float as its `bits()`. A step has to hold every setting and input that affects its
 result, so make the source image part of the first step. A state can be the data, or a handle such
 as a file's name. The trie never copies one, and hands back each that it declines or drops. Give
-each file that you offer a new name, or the one that `:already_held` hands back could be the one
-that's held. Costs and sizes are whole numbers from 0 up, in units that you choose.
+each file that you offer a new name, as `keep` does, or one that's handed back could also be held.
+If several tries or programs write to one folder, put a UUID in the name in place of a count.
+Costs and sizes are whole numbers from 0 up, in units that you choose.
 
 | Call | What it does |
 |-|-|
@@ -92,7 +100,7 @@ A window is a number N from 1 to 2^56, and changes three things.
 - **Each recording ends by forgetting** every step but its own, those of a request that still
   counts, and those that lead to a saved state. A forgotten step is as if it had never been
   recorded. So a slow run should hold on to its costs, including any from `known_costs`, to record
-  them again as `keep` does above.
+  the forgotten ones again. `keep` does that above, and counts a request again if none counts there.
 
 ### Choosing one
 - **A short window suits changing work.** Finished work holds its space for up to N more requests,
@@ -181,6 +189,7 @@ free space less a reserve.
 - That memory and the time of a run stay level with a window, when costs are steady and the budget
   is full (test/endless.sh). If a shared step's cost keeps changing, runs get slower as states build
   up beneath it. States of size 0 are never dropped, so they keep taking memory.
+- The example above, with runs that overlap or finish late (example/main.tests).
 - That changing the budget is quick with many states held (test/budget.sh).
 - That a program can add the package and be released (test/importer.sh). slow/step-types.sh tries
   16 types of step, with digests, other arrays, optionals, lists, tuples, records and variants.

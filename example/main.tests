@@ -6,30 +6,35 @@ test "the example prints what its comments say" {
   code = with Console = edit stdout, Log = FakeLog.new() { main() }
   expect code == 0
   expect stdout.out.utf8_lossy().trim() == """
-    delete decoded.raw
-    from denoised.raw
+    write 1.raw
+    write 2.raw
+    delete 1.raw
+    from 2.raw
     run sharpen
-    delete denoised.raw
+    delete 2.raw
     """
 }
 
 // A program that follows the example, and the files that it has on its disk.
-type Program { trie: Trie<Text, Text>, files: Set<Text> = Set() }
+type Program { results: Results, files: Set<Text> = Set() }
 
 fn Program.new(budget: Size, window: Window?) -> Program {
-  Program { trie: Trie.new(budget, window) }
+  Program { results: Results { trie: Trie.new(budget, window) } }
 }
 
-// Keeps a run's result, and returns the files that were deleted.
+// Keeps a run's result, and returns the files that were deleted. No file may be overwritten.
 fn Program.keep(edit self, beginning: [Text], costs: [Cost], size: Size = 1) -> List<Text> {
-  file = "{beginning.last() else "start"}.raw"
-  @files.add(file)
   var stdout = FakeStdout.new(), deleted = List<Text>()
-  with Console = edit stdout { keep(edit @trie, beginning, costs, file, size) }
+  with Console = edit stdout { @results.keep(beginning, costs, size) }
   for line in stdout.out.utf8_lossy().lines() {
-    gone = line.strip_prefix("delete ") else panic("it only prints what it deletes")
-    expect @files.swap_remove(gone)
-    deleted.push(gone)
+    match line.cut(' ') {
+      ("write", some(file)) => expect @files.add(file)
+      ("delete", some(file)) => {
+        expect @files.swap_remove(file)
+        deleted.push(file)
+      }
+      else => panic("it only prints what it writes and deletes")
+    }
   }
 
   deleted
@@ -38,37 +43,38 @@ fn Program.keep(edit self, beginning: [Text], costs: [Cost], size: Size = 1) -> 
 test "of two overlapping runs, the first one's file is held and no other is left" {
   var program = Program.new(100, window: 50)
   steps: List<Text> = ["decode", "denoise"]
-  for _ in 0..2 { program.trie.record(steps, [4, 30]) }
+  for _ in 0..2 { program.results.trie.record(steps, [4, 30]) }
   _ = program.keep(steps, [4, 30], 60)
   [first] = program.files.keys() else panic("the first run's file is kept")
   _ = program.keep(steps, [4, 30], 60)
-  expect program.trie.lookup(steps).state == first and program.files.keys() == [first]
-  expect program.trie.request_count(steps) == 2
+  expect program.results.trie.lookup(steps).state == first and program.files.keys() == [first]
+  expect program.results.trie.request_count(steps) == 2
 }
 
 test "a slow run's costly result pushes out a state that spares nothing" {
   var program = Program.new(100, window: 50)
-  program.trie.record(["train"], [1_000_000])
+  program.results.trie.record(["train"], [1_000_000])
   for run in 1..=200 {
-    program.trie.record(["run {run}"], [1])
+    program.results.trie.record(["run {run}"], [1])
     _ = program.keep(["run {run}"], [1])
   }
 
-  stalest = copy program.trie.lookup(["run 101"]).state else panic("the latest 100 are held")
+  stalest =
+    copy program.results.trie.lookup(["run 101"]).state else panic("the latest 100 are held")
   expect program.keep(["train"], [1_000_000]) == [stalest]
-  expect program.trie.request_count(["train"]) == 1
-  expect program.trie.checkpoint(["train"])?.rework == 1_000_000
+  expect program.results.trie.request_count(["train"]) == 1
+  expect program.results.trie.checkpoint(["train"])?.rework == 1_000_000
 }
 
 test "a slow run doesn't put old costs back" {
   var program = Program.new(100, window: each(1, 50))
   steps: List<Text> = ["load", "train"]
-  program.trie.record(steps, [4, 1_000])
-  program.trie.record(["load", "peek"], [400, 1])
+  program.results.trie.record(steps, [4, 1_000])
+  program.results.trie.record(["load", "peek"], [400, 1])
   _ = program.keep(steps, [4, 1_000])
-  expect program.trie.known_costs(steps) == [400, 1_000]
-  expect program.trie.request_count(steps) == 1
-  expect program.trie.checkpoint(steps)?.rework == 1_400
+  expect program.results.trie.known_costs(steps) == [400, 1_000]
+  expect program.results.trie.request_count(steps) == 1
+  expect program.results.trie.checkpoint(steps)?.rework == 1_400
 }
 
 // There are few steps and small numbers, so that runs overlap, fade and push each other out.
@@ -94,7 +100,7 @@ fn play(
   for event in events {
     match event {
       :start(run) => {
-        program.trie.record(steps_of(run), costs_of(run))
+        program.results.trie.record(steps_of(run), costs_of(run))
         runs.push(run)
       }
       :finish_step(age, done, size) => if runs.last_items(age + 1).first() is some(run) {
@@ -113,7 +119,8 @@ test "the files that are left are just those that are held, each for one beginni
   events: List<Event>,
 ) {
   play(budget, window, events, (_, after, _) => {
-    held = after.trie.saved_beginnings().filter_map(steps => copy after.trie.lookup(steps).state)
+    held = after.results.trie.saved_beginnings()
+      .filter_map(steps => copy after.results.trie.lookup(steps).state)
     expect held.sorted() == after.files.keys().sorted()
   })
 }
@@ -124,8 +131,8 @@ test "a result is kept with its run's costs for just the steps that were forgott
   events: List<Event>,
 ) {
   play(budget, window, events, (before, after, run) => {
-    latest = before.trie.known_costs(steps_of(run))
-    costs = after.trie.known_costs(steps_of(run))
+    latest = before.results.trie.known_costs(steps_of(run))
+    costs = after.results.trie.known_costs(steps_of(run))
     expect costs.size == run.size
     for at, cost in costs { expect cost == (latest.get(at) else run[at].1) }
   })
@@ -137,12 +144,12 @@ test "a request is counted again just if none counts" (
   events: List<Event>,
 ) {
   play(budget, window, events, (before, after, run) => {
-    expect after.trie.request_count(steps_of(run))
-      == max(before.trie.request_count(steps_of(run)), 1)
-    if before.trie.request_count(steps_of(run)) > 0 {
+    expect after.results.trie.request_count(steps_of(run))
+      == max(before.results.trie.request_count(steps_of(run)), 1)
+    if before.results.trie.request_count(steps_of(run)) > 0 {
       beginnings: List<List<Text>> = [[], ["blur"], ["crop"]]
       for steps in beginnings {
-        expect after.trie.request_count(steps) == before.trie.request_count(steps)
+        expect after.results.trie.request_count(steps) == before.results.trie.request_count(steps)
       }
     }
   })
