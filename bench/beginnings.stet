@@ -1,7 +1,8 @@
-// Saves 2,000 states beneath a source image of 3 MB, lists their beginnings and sets the budget to
-// 0. It panics if a beginning is wrong, and prints the most memory that it took, in MB.
+// Saves 2,000 states beneath a source image of as many bytes as it's told, and gets their
+// beginnings from each call that gives them out. It panics if one is wrong, and prints the most
+// memory that it took besides the image's, in MB.
 
-import checkpoints { Trie }
+import checkpoints { Dropped, Trie }
 import codec
 import unix { Process }
 
@@ -10,8 +11,7 @@ const count = 2_000
 // The README says to make the source image part of the first step.
 fn decode_step(image: [u8]) -> Text { "decode {codec.base64(image)}" }
 
-fn main() {
-  decode = decode_step(List.filled_by(3_000_000, at => u8.wrap(at)))
+fn filled(decode: Text) -> Trie<Text, Text> {
   var trie = Trie<Text, Text>.new(count)
   for run in 0..count {
     steps: List<Text> = [decode, "blur {run}"]
@@ -19,15 +19,30 @@ fn main() {
     if trie.offer(steps, "{run}.raw", 1) is not :saved([]) { panic("every state fits") }
   }
 
-  if trie.saved_beginnings().size != count { panic("every state is listed") }
-  dropped = trie.set_budget(0)
+  trie
+}
+
+fn check(decode: Text, dropped: [Dropped<Text, Text>]) {
   if dropped.size != count { panic("every state goes") }
   for gone in dropped {
     if gone.beginning != [decode, "blur {gone.state.trim_suffix(".raw")}"] {
       panic("each has its own beginning")
     }
   }
+}
+
+fn main() {
+  image_size = Size.of(Env.args().first()?.to_int() else -1) else panic("give the image's size")
+  decode = decode_step(List.filled_by(image_size, at => u8.wrap(at)))
+
+  var trie = filled(decode)
+  if trie.saved_beginnings().size != count { panic("every state is listed") }
+  check(decode, trie.set_budget(0))
+
+  trie = filled(decode)
+  :saved(dropped) = trie.offer([], "all.raw", count, pinned: true) else panic("it fits alone")
+  check(decode, dropped)
 
   :ok(_, _, memory) = Process.resource_usage() else panic("can't measure this process")
-  Console.print("{memory / 1_000_000}")
+  Console.print("{(memory - image_size) / 1_000_000}")
 }
