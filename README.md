@@ -8,9 +8,14 @@ Add the package with `stet add PATH/TO/THIS/FOLDER local/checkpoints`.
 
 ```stet
 import local/checkpoints { Cost, Trie }
+import codec
+import sha256
 
 // Steps are Text here, and each state is the name of a file.
 type Results { trie: Trie<Text, Text>, files_written: Size = 0 }
+
+// A first step has the image's digest, and not the image, since each beginning gets a copy of it.
+pub fn decode_step(image: [u8]) -> Text { "decode {codec.hex(sha256.sha256(image))}" }
 
 // Call this when a run has finished a step. It writes the result to a file, offers that, and
 // deletes each file that the trie hands back.
@@ -37,13 +42,14 @@ fn Results.keep(edit self, beginning: [Text], costs: [Cost], size: Size) {
 fn main() {
   // The budget is 100, and the latest 50 requests count.
   var results = Results { trie: Trie.new(100, window: 50) }
-  results.trie.record(["decode", "denoise", "crop"], [4, 30, 1])
-  results.keep(["decode"], [4], 60)  // write 1.raw
+  decode = decode_step("the bytes of a photo")
+  results.trie.record([decode, "denoise", "crop"], [4, 30, 1])
+  results.keep([decode], [4], 60)  // write 1.raw
 
   // There's no room for both, and the deeper state spares more.
-  results.keep(["decode", "denoise"], [4, 30], 60)  // write 2.raw, delete 1.raw
+  results.keep([decode, "denoise"], [4, 30], 60)  // write 2.raw, delete 1.raw
 
-  steps: List<Text> = ["decode", "denoise", "sharpen"]
+  steps: List<Text> = [decode, "denoise", "sharpen"]
   resume = results.trie.lookup(steps)
   Console.print("from {resume.state else "the start"}")  // from 2.raw
   Console.print("run {resume.remaining.join(", ")}")     // run sharpen
@@ -53,13 +59,16 @@ fn main() {
 }
 ```
 
-demo/main.stet is a whole pipeline to start from. A step can be any value that could be a Map's
-key, so give a float as its `bits()`. A step has to hold every setting and input that affects its
-result, so make the source image part of the first step. A state can be the data, or a handle such
-as a file's name. The trie never copies one, and hands back each that it declines or drops. Give
-each file that you offer a new name, as `keep` does, or one that's handed back could also be held.
-If several tries or programs write to one folder, put a UUID in the name in place of a count.
-Costs and sizes are whole numbers from 0 up, in units that you choose.
+demo/main.stet is a whole pipeline to start from.
+- **A step** can be any value that could be a Map's key, so give a float as its `bits()`. It has to
+  stand for every setting and input that affects its result. But keep it small, since each beginning
+  that's handed back or listed has its own copy (see Memory). So put the source image's digest in
+  the first step, as hex Text or a `[u8; 32]`, and not the image.
+- **A state** can be the data, or a handle such as a file's name. The trie never copies one, and
+  hands back each that it declines or drops. Give each file that you offer a new name, as `keep`
+  does, or one that's handed back could also be held. If several tries or programs write to one
+  folder, put a UUID in the name in place of a count.
+- **Costs and sizes** are whole numbers from 0 up, in units that you choose.
 
 | Call | What it does |
 |-|-|
@@ -190,6 +199,7 @@ free space less a reserve.
   is full (test/endless.sh). If a shared step's cost keeps changing, runs get slower as states build
   up beneath it. States of size 0 are never dropped, so they keep taking memory.
 - The example above, with runs that overlap or finish late (example/main.tests).
+- That listing or dropping the states of one image takes little memory (test/beginnings.sh).
 - That changing the budget is quick with many states held (test/budget.sh).
 - That a program can add the package and be released (test/importer.sh). slow/step-types.sh tries
   16 types of step, with digests, other arrays, optionals, lists, tuples, records and variants.
@@ -227,6 +237,22 @@ shared states then spare nothing, so each run saves and drops them again, above 
 room for 10,000 states, runs like those of bench/main.stet take 2 to 3 ms with a window of 10,000.
 They take about 50 microseconds with one of 5,000 or 20,000, and 10 to 20 with 1,000 or 100,000. The
 slow case grows with the number of states, and not with the runs gone by.
+
+## Memory
+Each beginning that `offer` or `set_budget` hands back, or that `saved_beginnings` lists, has its
+own copy of every one of its steps. So the call takes about the steps of all those beginnings times
+the size of a step, and up to twice that. If memory runs out there, you never learn what to delete.
+
+| The states that one call drops or lists | Memory |
+|-|-|
+| 2,000 of two steps each, with an image's digest in the first | 2 MB |
+| The same, with a 3 MB image itself in the first step | 6 GB |
+| One at each of 1,000 Int steps | 6 MB |
+| One at each of 10,000 Int steps, which makes 50 million steps | 600 MB |
+| One at each of 10,000 short Text steps | 2.5 GB |
+
+So along a very long sequence, offer a state at only some of the steps. Or lower the budget a little
+at a time, and delete each call's files before the next. That drops the same states.
 
 The memory of recorded steps isn't counted against the budget. Without a window, they're never
 forgotten. With one, a forgotten step's value is freed and its room in the trie's tables goes to a

@@ -65,8 +65,10 @@ pub data Checkpoint {
   is_pinned: Bool,
 }
 
-// Two steps are the same if they're `==`, so a Step has to hold every setting and input that
-// affects its result. A State can be the data itself, or something like the name of a file.
+// Two steps are the same if they're `==`, so a Step has to stand for every setting and input that
+// affects its result. Give a large input as its digest, since each beginning that's handed back or
+// listed has its own copy of its steps. A State can be the data itself, or something like the name
+// of a file.
 pub type Trie<Step: Key + Copy + Owned, State: Owned> {
   paths: Paths<Step>,
   ledger: Ledger,

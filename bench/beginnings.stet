@@ -3,13 +3,10 @@
 // memory that it took besides the image's, in MB.
 
 import checkpoints { Dropped, Trie }
-import codec
 import unix { Process }
+import ../example/main { decode_step }
 
 const count = 2_000
-
-// The README says to make the source image part of the first step.
-fn decode_step(image: [u8]) -> Text { "decode {codec.base64(image)}" }
 
 fn filled(decode: Text) -> Trie<Text, Text> {
   var trie = Trie<Text, Text>.new(count)

@@ -1,7 +1,12 @@
 import checkpoints { Cost, Trie }
+import codec
+import sha256
 
 // Steps are Text here, and each state is the name of a file.
 type Results { trie: Trie<Text, Text>, files_written: Size = 0 }
+
+// A first step has the image's digest, and not the image, since each beginning gets a copy of it.
+pub fn decode_step(image: [u8]) -> Text { "decode {codec.hex(sha256.sha256(image))}" }
 
 // Call this when a run has finished a step. It writes the result to a file, offers that, and
 // deletes each file that the trie hands back.
@@ -28,13 +33,14 @@ fn Results.keep(edit self, beginning: [Text], costs: [Cost], size: Size) {
 fn main() {
   // The budget is 100, and the latest 50 requests count.
   var results = Results { trie: Trie.new(100, window: 50) }
-  results.trie.record(["decode", "denoise", "crop"], [4, 30, 1])
-  results.keep(["decode"], [4], 60)  // write 1.raw
+  decode = decode_step("the bytes of a photo")
+  results.trie.record([decode, "denoise", "crop"], [4, 30, 1])
+  results.keep([decode], [4], 60)  // write 1.raw
 
   // There's no room for both, and the deeper state spares more.
-  results.keep(["decode", "denoise"], [4, 30], 60)  // write 2.raw, delete 1.raw
+  results.keep([decode, "denoise"], [4, 30], 60)  // write 2.raw, delete 1.raw
 
-  steps: List<Text> = ["decode", "denoise", "sharpen"]
+  steps: List<Text> = [decode, "denoise", "sharpen"]
   resume = results.trie.lookup(steps)
   Console.print("from {resume.state else "the start"}")  // from 2.raw
   Console.print("run {resume.remaining.join(", ")}")     // run sharpen

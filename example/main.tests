@@ -15,6 +15,11 @@ test "the example prints what its comments say" {
     """
 }
 
+test "two images share a first step just if they're the same" (a: List<u8>, b: List<u8>) {
+  expect (decode_step(a) == decode_step(b)) == (a == b)
+  expect decode_step(a + b).size == decode_step([]).size
+}
+
 // A program that follows the example, and the files that it has on its disk.
 type Program { results: Results, files: Set<Text> = Set() }
 
