@@ -51,6 +51,21 @@ test "the states are weighed again after each one that a lower budget drops" {
   expect resume.state == "ab" and resume.remaining == "x"
 }
 
+test "a cost that has just changed decides what an offer or a lower budget drops" {
+  var trie = Letters.new(2)
+  run(edit trie, "ab", cost: 1)
+  run(edit trie, "c", cost: 5)
+  trie.record("d", [7])
+  trie.record("ax", [10, 1])
+  if each(true, false) {
+    expect trie.offer("d", "d", 1) is :saved([gone]) and gone.state == "c"
+  } else {
+    expect dropped_by(edit trie, 1) == ["c"]
+  }
+
+  expect trie.checkpoint("ab")?.rework == 11
+}
+
 test "a higher budget makes room for offers, but brings no state back" {
   var trie = Letters.new(5)
   trie.record("a", [5])

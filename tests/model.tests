@@ -450,3 +450,19 @@ test "a budget that keeps changing near the limits agrees with the model" {
     pair.expect_agreement()
   }
 }
+
+// While there's room, costs change and states come and go above and beneath them. Then a budget of
+// just the pinned states shows the whole order in which the rest go.
+test "many changes of cost between drops agree with the model" {
+  var rng = random.new(each(0..12))
+  var pair = Pair.new(1_000, each(none, some(3), some(30)))
+  for state in 0..300 {
+    if rng.below(30) == 0 {
+      pair.set_budget(pair.model.pinned_size())
+      pair.set_budget(1_000)
+    }
+
+    pair.call_near_recent(edit rng, state, letters: 2)
+    pair.expect_agreement()
+  }
+}
