@@ -12,6 +12,7 @@ None.
 5. A state is dropped only when space is short, and it's the one whose loss adds the least rework
    per unit of size.
 6. A state's worth is never out of date, whatever was saved, dropped or recorded above or below it.
+   Every worth that I read, and every choice of what to drop, uses the latest costs.
 7. No state vanishes: each one that I offer is either held or handed back, and an offer that's
    declined costs me none of the others.
 8. What I'm told was dropped is just what went, each with its own beginning, so I can delete by it.

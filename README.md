@@ -196,8 +196,9 @@ free space less a reserve.
 - Which state goes when worths tie, and so whether an offer that ties is declined. That includes
   when each beginning was last requested.
 - That memory and the time of a run stay level with a window, when costs are steady and the budget
-  is full (test/endless.sh). If a shared step's cost keeps changing, runs get slower as states build
-  up beneath it. States of size 0 are never dropped, so they keep taking memory.
+  is full (test/endless.sh). States of size 0 are never dropped, so they keep taking memory.
+- That costs which keep changing are about as quick as steady ones, while nothing has to be dropped
+  or the shared step's state is pinned (test/costs.sh).
 - The example above, with runs that overlap or finish late (example/main.tests).
 - That listing or dropping the states of one image takes little memory (test/beginnings.sh).
 - That changing the budget is quick with many states held (test/budget.sh).
@@ -211,9 +212,9 @@ limits.
 
 ## Speed
 A call takes time for each step that it's given. Saving or dropping a state also takes time for each
-step of its beginning, and for each step from there to the nearest saved states beneath it. So does
-changing a step's cost. A declined offer pays that for every state that it would have dropped before
-its own turn came, since those are taken out and put back.
+step of its beginning, and for each step from there to the nearest saved states beneath it. A
+declined offer pays that for every state that it would have dropped before its own turn came, since
+those are taken out and put back.
 
 In bench/main.stet, a million runs of 12 steps, with their lookups and offers, take 30 to 45
 microseconds each and 500 MB in all. An offer just above 100,000 saved states takes 6 to 9 ms.
@@ -237,6 +238,19 @@ shared states then spare nothing, so each run saves and drops them again, above 
 room for 10,000 states, runs like those of bench/main.stet take 2 to 3 ms with a window of 10,000.
 They take about 50 microseconds with one of 5,000 or 20,000, and 10 to 20 with 1,000 or 100,000. The
 slow case grows with the number of states, and not with the runs gone by.
+
+### Costs that keep changing
+While nothing has to be dropped, measured costs are about as quick as steady ones, with a window or
+without. In bench/costs.stet, 100,000 runs whose shared step costs 400 or 401 in turn take 0.1 s.
+
+**Once the budget is full, they can be slow.** The next call that has to choose a state to drop
+first weighs the nearest states beneath each step whose cost has changed. If that's a step that all
+the runs share, each run takes time for every state held: about 0.15 ms with 10,000 states, and
+1.5 ms with 100,000. There are two ways round it.
+- **Keep the shared steps' costs steady.** Record what `known_costs` returns, unless your new
+  measurement is far from it.
+- **Pin a state at the last step that the runs share.** A change at or above it then goes no
+  further.
 
 ## Memory
 Each beginning that `offer` or `set_budget` hands back, or that `saved_beginnings` lists, has its

@@ -1,6 +1,7 @@
 // Works out the rework that the loss of each saved state would add. That's the number of requests
-// that resume from it, times the cost of the steps since the saved state above it. Both numbers are
-// kept up to date, and a change only goes as far as the nearest saved states above and beneath.
+// that resume from it, times the cost of the steps since the saved state above it. A change only
+// goes as far as the nearest saved states above and beneath. A step's new cost may have any number
+// of states beneath it, so it only goes to those once one has to be dropped.
 
 part soundness
 
@@ -20,6 +21,7 @@ type Account {
   // The requests that end at or beneath this node, and have no deeper saved state on their way.
   demand: Int = 0,
   // If a state is saved here, the cost of making it again from the saved state above, or the root.
+  // It's for the ranking, and is out of date while a step on that way is repriced.
   redo_cost: Int? = none,
   // How many offers were weighed before the latest one here.
   arrival: u64 = 0,
@@ -39,9 +41,14 @@ fn Account.rework(self) -> i128 {
   i128(@demand) * (@redo_cost else panic("only a saved state has rework"))
 }
 
+// A node that a search down has yet to look at, and the cost of getting to its parent.
+type Visit { node: Node, cost_above: Int }
+
 pub type Ledger {
   accounts: List<Account>,
   pub readonly ranking: Ranking = Ranking.new(),
+  // The nodes whose new costs have yet to reach the states at or beneath them.
+  repriced: Set<Node> = Set(),
   total_cost: i128 = 0,
   total_requests: Int = 0,
   // These only break ties, so after 2^64 they start again, and don't stop the program.
@@ -59,6 +66,9 @@ pub type Ledger {
   claim @accounts[root].parent == root
   claim every account in @accounts { account.demand >= 0 and (account.redo_cost else 0) >= 0 }
   claim @history.has_room_for(0, 0)
+  claim every node: Node {
+    if @repriced.has(node) { root < node < @accounts.size }
+  }
   claim every node, account in @accounts {
     every at, branch in account.branches {
       root < branch < @accounts.size
@@ -104,7 +114,7 @@ pub fn Ledger.rework(self, node: Node) -> i128 {
   proved require @is_sound() and @history.is_saved(node)
   claim result == rework.loss(@history, node) by { rework.loss_is_a_product(@history, node) }
 
-  @accounts[node].rework()
+  i128(@accounts[node].demand) * @redo_cost(node)
 }
 
 // Whether all the costs and all the requests would each still add up to an Int. While they do, no
@@ -145,7 +155,7 @@ pub fn Ledger.add_requests(edit self, end: Node, change: Int) {
 
   @history = proof_only(@history.with_requests(end, change))
   proof rework.requests_add_demand(old @history, @history, end, change)
-  proof rework.redo_costs_are_kept(old @history, @history)
+  proof rework.redo_costs_are_kept(old @history, @history, @repriced)
   @add_demand(end, change)
   @total_requests += change
 }
@@ -203,7 +213,7 @@ fn Ledger.add_blanks(edit self, last: Node) {
     spec smaller = @history
     @history = proof_only(@history.with_blank())
     proof rework.requests_add_demand(smaller, @history, root, 0)
-    proof rework.redo_costs_are_kept(smaller, @history)
+    proof rework.redo_costs_are_kept(smaller, @history, @repriced)
   }
 }
 
@@ -230,7 +240,7 @@ pub fn Ledger.reset(edit self, leaf: Node, parent: Node) {
   @accounts[leaf] = Account { parent }
   if leaf < @last_requests.size { @last_requests[leaf] = 0 }
   @history = proof_only(@history.with_leaf(leaf, parent))
-  proof rework.spare_node_changes_nothing(old @history, @history, leaf, parent)
+  proof rework.spare_node_changes_nothing(old @history, @history, leaf, parent, @repriced)
 }
 
 // Saves a state at a node that has none, and then drops the state of least worth, again and again,
@@ -318,6 +328,7 @@ pub fn Ledger.shed(edit self, shortfall: Int, newcomer: Node? = none) -> List<Ca
     invariant freed == victims.sum(victim => victim.size)
     invariant @is_sound() and @history.differs_only_in_states(old @history)
 
+    @reweigh()
     prove any other in left.sizes { other > 0 }
     victim = @ranking.first() else panic("the ranked states take up at least the shortfall")
     proof first_is_next(self, left, victim)
@@ -405,14 +416,14 @@ fn Ledger.save(edit self, node: Node) {
   claim @is_sound() and @history == (old @history).with_saved(node, true)
   claim @ranking.same_members(old @ranking)
 
-  redo_cost = @cost_since_saved(node)
+  redo_cost = @redo_cost(node)
   @link_branch(node)
   @accounts[node].redo_cost = redo_cost
   @history = proof_only(@history.with_saved(node, true))
   proof rework.state_takes_demand(old @history, @history, node)
-  proof rework.state_shortens_redo(old @history, @history, node)
+  proof rework.state_changes_ways_beneath(old @history, @history, node, @repriced)
   if node != root { @add_demand(@accounts[node].parent, -@accounts[node].demand) }
-  @add_redo_cost_beneath(node, -redo_cost)
+  @reweigh_beneath(node)
 }
 
 // Notes that a node's saved state is gone.
@@ -423,18 +434,17 @@ pub fn Ledger.drop(edit self, node: Node) {
     @ranking.size_of(other) == if other == node { 0 } else { (old @ranking).size_of(other) }
   }
 
-  redo_cost = @accounts[node].redo_cost.take() else panic("only a saved state is dropped")
+  @accounts[node].redo_cost = none
   @history = proof_only(@history.with_saved(node, false))
   proof rework.state_takes_demand(@history, old @history, node)
-  proof rework.state_shortens_redo(@history, old @history, node)
+  proof rework.state_changes_ways_beneath(@history, old @history, node, @repriced)
   proof rework.totals_are_bounds(@history)
   @ranking.remove(node)
   @unlink_branch(node)
   if node != root { @add_demand(@accounts[node].parent, @accounts[node].demand) }
-  @add_redo_cost_beneath(node, redo_cost)
+  @reweigh_beneath(node)
 }
 
-// The changes are carried down the path together, so that each saved state is visited once.
 fn Ledger.set_costs(edit self, path: [Node], costs: [Cost]) {
   proved require @is_sound() and @history.is_path(path) and path.size == costs.size
   spec before = old @history
@@ -445,39 +455,81 @@ fn Ledger.set_costs(edit self, path: [Node], costs: [Cost]) {
   proof history.path_descends(before, path)
   @history = proof_only(before.with_costs(path, costs))
   proof rework.requests_add_demand(before, @history, root, 0)
-  proof rework.new_costs_start_and_end(before, @history, path)
-  var change = 0
   for at, node in path {
-    invariant change == rework.change_carried(before, @history, path, at)
-    invariant every other, account in @accounts {
-      if account.redo_cost is some(redo_cost) {
-        redo_cost == rework.redo_cost_midway(before, @history, path, at, other)
-      }
-    }
-
     invariant every other, account in @accounts {
       account.cost
         == if @history.depth(other) <= at { @history.cost(other) } else { before.cost(other) }
     }
 
+    invariant @notes_new_costs_since(old self)
     invariant @total_cost
       == before.total_cost() + costs[..at].sum() - path[..at].sum(other => before.cost(other))
 
     invariant -at * Int.max_value() <= @total_cost <= (at + 1) * Int.max_value()
 
-    proof rework.new_costs_advance(before, @history, path, at)
     prove @accounts[node].cost == before.cost(node) and costs[at] == @history.cost(node)
-    step_change = costs[at] - replace(edit @accounts[node].cost, costs[at])
-    @total_cost += step_change
-    change += step_change
-    if change == 0 { continue }
+    change = costs[at] - replace(edit @accounts[node].cost, costs[at])
+    @total_cost += change
+    if change != 0 and @accounts[node].leads_to_saved() { @repriced.add(node) }
+  }
 
-    if @accounts[node].is_saved() {
-      @add_redo_cost(node, change)
-      change = 0
-    } else {
-      @add_redo_cost_beneath(node, change, skipped: path.get(at + 1))
+  prove @redo_costs_are_current() by { new_costs_are_noted(old self, self) }
+}
+
+// Brings the ranking up to date with the steps that were repriced. Only the first of those on any
+// way is searched from, so that each node is visited once.
+fn Ledger.reweigh(edit self) {
+  proved require @is_sound()
+  claim @is_sound() and @repriced.is_empty() and @ranking.same_members(old @ranking)
+
+  repriced = replace(edit @repriced, Set())
+  for top in repriced {
+    invariant @ranking.same_members(old @ranking) and @branches_are_current()
+    invariant every node, account in @accounts {
+      if account.redo_cost is some(redo_cost) {
+        redo_cost == rework.redo_cost(@history, node)
+          or (rework.first_repriced(@history, repriced, node) is some(first) and _rest.has(first))
+      }
     }
+
+    if not @is_first_among(repriced, top) { continue }
+    if @accounts[top].is_saved() {
+      @set_redo_cost(top, @redo_cost(top))
+    } else {
+      @reweigh_beneath(top)
+    }
+  }
+}
+
+// Whether no other repriced node comes between this one and the saved state above it.
+fn Ledger.is_first_among(self, repriced: Set<Node>, start: Node) -> Bool {
+  proved require root < start < @accounts.size and repriced.has(start)
+  claim result == (rework.first_repriced(@history, repriced, start) == start)
+
+  var node = @accounts[start].parent
+  while node != root and not @accounts[node].is_saved() {
+    decreases @history.depth(node)
+    invariant @history.has(node)
+    invariant (rework.first_repriced(@history, repriced, start) == start)
+      == (@history.is_saved(node) or rework.first_repriced(@history, repriced, node) is none)
+
+    if repriced.has(node) { return false }
+    node = @accounts[node].parent
+  }
+
+  true
+}
+
+// Works out the cost of making a node's state again, from the latest costs.
+fn Ledger.redo_cost(self, node: Node) -> Int {
+  proved require @history.has(node) and @costs_are_current()
+  claim result == rework.redo_cost(@history, node)
+
+  proof rework.totals_are_bounds(@history)
+  if node == root {
+    0
+  } else {
+    @accounts[node].cost + @cost_since_saved(@accounts[node].parent)
   }
 }
 
@@ -517,72 +569,86 @@ fn Ledger.add_demand(edit self, start: Node, change: Int) {
   }
 }
 
-fn Ledger.add_redo_cost(edit self, node: Node, change: Int) {
-  proved require @history.is_saved(node) and @accounts[node].can_take(change)
+fn Ledger.set_redo_cost(edit self, node: Node, latest: Cost) {
+  proved require @history.is_saved(node)
   claim every other, account in @accounts {
-    account.has_redo_cost_of((old @accounts)[other], if other == node { change } else { 0 })
+    account.redo_cost == if other == node { some(latest) } else { (old @accounts)[other].redo_cost }
   }
 
   claim @ranking.same_members(old @ranking)
 
-  edit redo_cost = @accounts[node].redo_cost else panic("only a saved state has a redo cost")
-  redo_cost += change
+  @accounts[node].redo_cost = latest
   @ranking.set_rework(node, @accounts[node].rework())
 }
 
-// Changes the redo cost of the nearest saved states beneath a node, on all but a skipped branch.
-fn Ledger.add_redo_cost_beneath(edit self, top: Node, change: Int, skipped: Node? = none) {
+// Works out afresh the redo costs of the nearest saved states beneath a node.
+fn Ledger.reweigh_beneath(edit self, top: Node) {
   spec before = old self
 
-  proved require @history.has(top) and @branches_are_current()
-  proved require every node, account in @accounts {
-    if rework.is_searched(@history, node, top, skipped) { account.can_take(change) }
-  }
-
+  proved require @history.has(top) and @branches_are_current() and @costs_are_current()
   claim @branches_are_current() and @ranking.same_members(old @ranking)
   claim every node, account in @accounts {
-    account.has_redo_cost_of(
-      before.accounts[node],
-      if rework.is_searched(@history, node, top, skipped) { change } else { 0 },
-    )
+    if account.redo_cost is some(redo_cost) {
+      if rework.is_just_beneath(@history, node, top) {
+        redo_cost == rework.redo_cost(@history, node)
+      } else {
+        redo_cost == before.accounts[node].redo_cost
+      }
+    }
   }
 
-  var pending = @accounts[top].branches.filter(branch => branch != skipped)
+  proof rework.totals_are_bounds(@history)
+  var pending = List<Visit>()
+  add_visits(edit pending, @accounts[top].branches, @cost_since_saved(top))
   spec var done = List.filled(@accounts.size, false)
-  while pending.pop() is some(node) {
+  while pending.pop() is some(visit) {
     decreases done.count(is_done => not is_done)
     invariant done.size == @accounts.size and @branches_are_current()
-    invariant pending.all_distinct(other => other)
+    invariant pending.all_distinct(other => other.node)
     invariant every other in pending {
-      before.is_due(other, top, skipped, done) and not done[other]
+      before.is_due(other.node, top, done)
+        and not done[other.node]
+        and other.cost_above == rework.work(@history, @history.parent(other.node))
     }
 
     invariant every other in 0..done.size {
       if done[other] {
-        before.is_due(other, top, skipped, done)
-          and rework.is_searched(@history, other, top, skipped)
+        before.is_due(other, top, done) and rework.is_just_beneath(@history, other, top)
       } else {
-        pending.has(other) or not before.is_due(other, top, skipped, done)
+        (any later in pending { later.node == other }) or not before.is_due(other, top, done)
       }
     }
 
     invariant every other, account in @accounts {
-      account.has_redo_cost_of(before.accounts[other], if done[other] { change } else { 0 })
+      if account.redo_cost is some(redo_cost) {
+        if done[other] {
+          redo_cost == rework.redo_cost(@history, other)
+        } else {
+          redo_cost == before.accounts[other].redo_cost
+        }
+      }
     }
 
-    spec done[node] = true
-    if @accounts[node].is_saved() {
-      @add_redo_cost(node, change)
+    spec done[visit.node] = true
+    cost = visit.cost_above + @accounts[visit.node].cost
+    if @accounts[visit.node].is_saved() {
+      @set_redo_cost(visit.node, cost)
     } else {
-      pending.extend(@accounts[node].branches)
+      add_visits(edit pending, @accounts[visit.node].branches, cost)
     }
   }
 
   prove every node in 0..done.size {
-    if @history.is_saved(node) and rework.is_searched(@history, node, top, skipped) { done[node] }
+    if @history.is_saved(node) and rework.is_just_beneath(@history, node, top) { done[node] }
   } by {
-    search_is_complete(before, node, top, skipped, done)
+    search_is_complete(before, node, top, done)
   }
+}
+
+fn add_visits(edit pending: List<Visit>, branches: [Node], cost_above: Int) {
+  claim pending == old pending + branches.map(node => Visit { node, cost_above })
+
+  for node in branches { pending.push(Visit { node, cost_above }) }
 }
 
 // Adds the branches that lead to a node that's about to be saved.

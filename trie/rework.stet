@@ -1,8 +1,8 @@
 // Says what rework is, in the spec's words, and proves the facts that let the ledger keep it up to
 // date without going over every request.
 
-import ./history { History, path_descends }
-import ./paths { end_of, root }
+import ./history { History }
+import ./paths { Node, root }
 
 // What the loss of a saved state would add to the work of all the requests that were counted.
 pub spec fn loss(history: History, node: Int) -> Int {
@@ -46,6 +46,37 @@ pub spec fn reaches(history: History, end: Int, node: Int) -> Bool {
 // Whether a node is beneath another, with no saved state between them.
 pub spec fn is_just_beneath(history: History, node: Int, top: Int) -> Bool {
   node != root and reaches(history, history.parent(node), top)
+}
+
+// The first of the steps in a node's redo cost that's repriced, if any is.
+pub spec fn first_repriced(history: History, repriced: Set<Node>, node: Int) -> Node? {
+  decreases history.depth(node)
+  claim if result is some(first) {
+    repriced.has(first)
+      and (first == node or (not history.is_saved(first) and is_just_beneath(history, node, first)))
+  }
+
+  if node == root or not history.has(node) { return none }
+  parent = history.parent(node)
+  if not history.is_saved(parent) and first_repriced(history, repriced, parent) is some(first) {
+    return first
+  }
+
+  if node <= Size.largest() and repriced.has(Node(node)) { Node(node) } else { none }
+}
+
+pub proof fn first_repriced_is_its_own(history: History, repriced: Set<Node>, node: Int) {
+  about first_repriced(history, repriced, node)
+
+  decreases history.depth(node)
+
+  claim if first_repriced(history, repriced, node) is some(first) {
+    first_repriced(history, repriced, first) == first
+  }
+
+  if node != root and history.has(node) {
+    first_repriced_is_its_own(history, repriced, history.parent(node))
+  }
 }
 
 // The requests that would resume from a state at this node.
@@ -260,7 +291,13 @@ proof fn ways_are_kept(before: History, after: History, end: Int, node: Int) {
 }
 
 // Moving a spare node changes no demand, and no other node's redo cost.
-pub proof fn spare_node_changes_nothing(before: History, after: History, spare: Int, parent: Int) {
+pub proof fn spare_node_changes_nothing(
+  before: History,
+  after: History,
+  spare: Int,
+  parent: Int,
+  repriced: Set<Node>,
+) {
   require before.has(spare), before.is_spare(spare), before.has(parent), parent != spare
   require after == before.with_leaf(spare, parent)
   claim every node in 0..after.places.size {
@@ -269,6 +306,12 @@ pub proof fn spare_node_changes_nothing(before: History, after: History, spare: 
   } by {
     spare_node_keeps_demand(before, after, spare, node, after.places.size)
     spare_node_keeps_ways(before, after, spare, after.parent(node), node)
+  }
+
+  claim every node in 0..after.places.size {
+    node == spare or first_repriced(after, repriced, node) == first_repriced(before, repriced, node)
+  } by {
+    spare_node_keeps_repriced(before, after, spare, repriced, node)
   }
 
   claim demand(after, spare) == 0 by {
@@ -316,185 +359,79 @@ proof fn spare_node_keeps_ways(before: History, after: History, spare: Int, end:
   }
 }
 
-// A new state takes its own redo cost off those of the nodes just beneath it.
-pub proof fn state_shortens_redo(without: History, within: History, node: Int) {
+proof fn spare_node_keeps_repriced(
+  before: History,
+  after: History,
+  spare: Int,
+  repriced: Set<Node>,
+  node: Int,
+) {
+  require moves(before, after, spare)
+  decreases after.depth(node)
+  claim node == spare
+    or first_repriced(after, repriced, node) == first_repriced(before, repriced, node)
+
+  if node != root and after.has(node) {
+    spare_node_keeps_repriced(before, after, spare, repriced, after.parent(node))
+  }
+}
+
+// A new state only changes what goes into the redo costs of the nodes just beneath it.
+pub proof fn state_changes_ways_beneath(
+  without: History,
+  within: History,
+  node: Int,
+  repriced: Set<Node>,
+) {
   require saves(without, within, node)
-  claim redo_cost(within, node) == work(without, node) == redo_cost(without, node)
   claim every other in 0..within.places.size {
-    redo_cost(without, other)
-        == redo_cost(within, other)
-          + if is_searched(within, other, node, none) { redo_cost(within, node) } else { 0 }
-      and is_searched(without, other, node, none) == is_searched(within, other, node, none)
+    is_just_beneath(without, other, node) == is_just_beneath(within, other, node)
+      and (is_just_beneath(within, other, node)
+        or has_the_same_way(without, within, repriced, other))
   } by {
-    state_spares_work(without, within, node, within.parent(other))
-    search_goes_just_beneath(within, other, node)
+    state_keeps_other_ways(without, within, node, repriced, other)
   }
 }
 
-// Whether a search down from `top` comes to a node. It stops at saved states, and may skip a child.
-pub spec fn is_searched(history: History, node: Int, top: Int, skipped: Int?) -> Bool {
-  decreases history.depth(node)
-  claim if result {
-    history.has(top) and history.depth(top) < history.depth(node)
-  }
+proof fn state_keeps_other_ways(
+  without: History,
+  within: History,
+  node: Int,
+  repriced: Set<Node>,
+  other: Int,
+) {
+  require saves(without, within, node), within.has(other)
+  decreases within.depth(other)
+  claim is_just_beneath(without, other, node) == is_just_beneath(within, other, node)
+  claim is_just_beneath(within, other, node) or has_the_same_way(without, within, repriced, other)
 
-  if node == root or not history.has(node) { return false }
-  parent = history.parent(node)
-  if parent == top { return node != skipped }
-  not history.is_saved(parent) and is_searched(history, parent, top, skipped)
+  if other != root {
+    state_keeps_other_ways(without, within, node, repriced, within.parent(other))
+  }
 }
 
-proof fn search_goes_just_beneath(history: History, node: Int, top: Int) {
-  require history.has(node)
-  decreases history.depth(node)
-  claim is_searched(history, node, top, none) == is_just_beneath(history, node, top)
-
-  if node != root { search_goes_just_beneath(history, history.parent(node), top) }
+// Whether a node has the same redo cost in two histories, with the same first repriced step.
+pub spec fn has_the_same_way(a: History, b: History, repriced: Set<Node>, node: Int) -> Bool {
+  redo_cost(a, node) == redo_cost(b, node)
+    and first_repriced(a, repriced, node) == first_repriced(b, repriced, node)
 }
 
 // New nodes and new requests don't change what anything costs.
-pub proof fn redo_costs_are_kept(before: History, after: History) {
+pub proof fn redo_costs_are_kept(before: History, after: History, repriced: Set<Node>) {
   require keeps_ways(before, after)
   require every node in 0..before.places.size { after.cost(node) == before.cost(node) }
-  claim every node in 0..before.places.size {
-    redo_cost(after, node) == redo_cost(before, node)
-  } by {
-    work_is_kept(before, after, before.parent(node))
+  claim every node in 0..before.places.size { has_the_same_way(before, after, repriced, node) } by {
+    redo_cost_is_kept(before, after, repriced, node)
   }
 }
 
-proof fn work_is_kept(before: History, after: History, end: Int) {
+proof fn redo_cost_is_kept(before: History, after: History, repriced: Set<Node>, end: Int) {
   require keeps_ways(before, after), before.has(end)
   require every node in 0..before.places.size { after.cost(node) == before.cost(node) }
   decreases before.depth(end)
-  claim work(after, end) == work(before, end)
+  claim has_the_same_way(before, after, repriced, end)
 
-  if end != root { work_is_kept(before, after, before.parent(end)) }
-}
-
-// Whether a node is another one, or anywhere beneath it. Nothing is under none.
-spec fn is_under(history: History, node: Int, top: Int?) -> Bool {
-  decreases history.depth(node)
-  claim if result {
-    top is some(it)
-      and (it == node or (history.has(it) and history.depth(it) < history.depth(node)))
+  if end != root {
+    redo_cost_is_kept(before, after, repriced, before.parent(end))
   }
-
-  node == top
-    or (node != root and history.has(node) and is_under(history, history.parent(node), top))
-}
-
-// The second history has other costs than the first only along a path.
-pub spec fn recosts(before: History, after: History, path: [Int]) -> Bool {
-  after.differs_only_in_costs(before)
-    and after.is_path(path)
-    and every node in 0..after.places.size {
-      path.has(node) or after.cost(node) == before.cost(node)
-    }
-}
-
-// What a node's redo cost is while new costs are carried down a path. It's still the old one if the
-// node is under the next step.
-pub spec fn redo_cost_midway(
-  before: History,
-  after: History,
-  path: [Int],
-  done: Int,
-  node: Int,
-) -> Int {
-  opaque
-  if is_under(after, node, path.get(done)) {
-    redo_cost(before, node)
-  } else {
-    redo_cost(after, node)
-  }
-}
-
-// How much the new costs have changed the work up to some point on their path.
-pub spec fn change_carried(before: History, after: History, path: [Int], done: Int) -> Int {
-  opaque
-  work(after, end_of(path, done)) - work(before, end_of(path, done))
-}
-
-pub proof fn new_costs_start_and_end(before: History, after: History, path: [Int]) {
-  require recosts(before, after, path)
-  claim change_carried(before, after, path, 0) == 0
-  claim every node in 0..after.places.size {
-    redo_cost_midway(before, after, path, 0, node) == redo_cost(before, node)
-      and redo_cost_midway(before, after, path, path.size, node) == redo_cost(after, node)
-  } by {
-    new_costs_spread_to(before, after, path, 0, node)
-  }
-}
-
-// Each step changes its own node, and the nodes that a search from there comes to, off the path.
-pub proof fn new_costs_advance(before: History, after: History, path: [Int], at: Int) {
-  require recosts(before, after, path), 0 <= at < path.size
-  require before.has_room_for(0, 0), after.has_room_for(0, 0)
-
-  spec top = path[at]
-  spec change = change_carried(before, after, path, at) + after.cost(top) - before.cost(top)
-  claim change.abs() <= Int.max_value()
-  claim change_carried(before, after, path, at + 1) == if after.is_saved(top) { 0 } else { change }
-  claim every node in 0..after.places.size {
-    is_changed =
-      node == top or (not after.is_saved(top) and is_searched(after, node, top, path.get(at + 1)))
-    next = redo_cost_midway(before, after, path, at + 1, node)
-    0 <= next <= Int.max_value()
-      and next
-        == redo_cost_midway(before, after, path, at, node) + if is_changed { change } else { 0 }
-  } by {
-    new_costs_spread_to(before, after, path, at + 1, node)
-  }
-
-  totals_are_bounds(before)
-  totals_are_bounds(after)
-  work_grows(before, path, at)
-  work_grows(after, path, at)
-  unfold change_carried(before, after, path, at)
-}
-
-// A step along a path adds its cost to the work, unless it comes to a saved state.
-proof fn work_grows(history: History, path: [Int], at: Int) {
-  require history.is_path(path), 0 <= at < path.size
-
-  spec node = path[at]
-  claim redo_cost(history, node) == work(history, end_of(path, at)) + history.cost(node)
-  claim work(history, end_of(path, at + 1))
-    == if history.is_saved(node) { 0 } else { redo_cost(history, node) }
-}
-
-// Take the nodes that leave a path at `top`. Those that a search from there comes to are changed by
-// as much as the work up to there, and the rest aren't changed.
-spec fn spreads_to(before: History, after: History, node: Int, top: Int, next: Int?) -> Bool {
-  change = redo_cost(after, node) - redo_cost(before, node)
-  leaves_here = node != top and is_under(after, node, top) and not is_under(after, node, next)
-  (not is_under(after, node, next) or (node != top and is_under(after, node, top)))
-    and (top != root or is_under(after, node, top))
-    and if is_searched(after, node, top, next) {
-      leaves_here and change == work(after, top) - work(before, top)
-    } else {
-      not leaves_here or change == 0
-    }
-}
-
-proof fn new_costs_spread_to(before: History, after: History, path: [Int], done: Int, node: Int) {
-  require recosts(before, after, path), 0 <= done <= path.size, after.has(node)
-  decreases after.depth(node)
-  claim spreads_to(before, after, node, end_of(path, done), path.get(done))
-
-  path_descends(after, path)
-  if node != root {
-    new_costs_spread_to(before, after, path, done, after.parent(node))
-  }
-
-  if path.find(node) is some(at) and at >= done { path_stays_under(after, path, done, at) }
-}
-
-proof fn path_stays_under(tree: History, path: [Int], from: Int, to: Int) {
-  require tree.is_path(path), 0 <= from <= to < path.size
-  decreases to
-  claim is_under(tree, path[to], path[from])
-
-  if to > from { path_stays_under(tree, path, from, to - 1) }
 }

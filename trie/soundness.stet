@@ -22,18 +22,51 @@ spec fn Ledger.lacks_demand(self, start: Node, change: Int) -> Bool {
   }
 }
 
+// A redo cost is right, unless one of the steps that it covers is repriced.
 spec fn Ledger.redo_costs_are_current(self) -> Bool {
   every node, account in @accounts {
-    if account.redo_cost is some(redo_cost) { redo_cost == rework.redo_cost(@history, node) }
+    if account.redo_cost is some(redo_cost) {
+      redo_cost == rework.redo_cost(@history, node)
+        or rework.first_repriced(@history, @repriced, node) is not none
+    }
   }
 }
 
-spec fn Account.can_take(self, change: Int) -> Bool {
-  if @redo_cost is some(redo_cost) { 0 <= redo_cost + change <= Int.max_value() }
+// The nodes that were repriced still are, and so is each with a new cost that leads to a state.
+spec fn Ledger.notes_new_costs_since(self, before: Ledger) -> Bool {
+  every node, account in @accounts {
+    @repriced.has(node)
+      or (not before.repriced.has(node)
+        and (account.cost == before.history.cost(node) or not account.leads_to_saved()))
+  }
 }
 
-spec fn Account.has_redo_cost_of(self, before: Account, change: Int) -> Bool {
-  if @redo_cost is some(now) { before.redo_cost is some(was) and now == was + change }
+proof fn new_costs_are_noted(before: Ledger, after: Ledger) {
+  require after.history.differs_only_in_costs(before.history), after.notes_new_costs_since(before)
+  require after.costs_are_current(), after.branches_are_current()
+  claim every node, account in after.accounts {
+    if account.is_saved() and rework.first_repriced(after.history, after.repriced, node) is none {
+      rework.first_repriced(before.history, before.repriced, node) is none
+        and rework.redo_cost(after.history, node) == rework.redo_cost(before.history, node)
+    }
+  } by {
+    new_costs_are_noted_above(before, after, node)
+  }
+}
+
+proof fn new_costs_are_noted_above(before: Ledger, after: Ledger, node: Int) {
+  require after.history.differs_only_in_costs(before.history), after.notes_new_costs_since(before)
+  require after.costs_are_current(), after.branches_are_current(), after.history.has(node)
+  decreases after.history.depth(node)
+  claim if after.accounts[node].leads_to_saved()
+      and rework.first_repriced(after.history, after.repriced, node) is none {
+    rework.first_repriced(before.history, before.repriced, node) is none
+      and rework.redo_cost(after.history, node) == rework.redo_cost(before.history, node)
+  }
+
+  if node != root {
+    new_costs_are_noted_above(before, after, after.history.parent(node))
+  }
 }
 
 spec fn Ledger.branches_are_current(self) -> Bool { @branches_lead_to(root) }
@@ -54,28 +87,25 @@ spec fn Ledger.is_branch(self, node: Int) -> Bool {
 }
 
 // Whether a node is a branch of one that the search from `top` has gone through.
-spec fn Ledger.is_due(self, node: Int, top: Int, skipped: Int?, done: [Bool]) -> Bool {
+spec fn Ledger.is_due(self, node: Int, top: Int, done: [Bool]) -> Bool {
   if not (root < node < @accounts.size and done.size == @accounts.size) { return false }
   parent = @accounts[node].parent
-  @is_branch(node)
-    and if parent == top { node != skipped } else { done[parent] and not @history.is_saved(parent) }
+  @is_branch(node) and (parent == top or (done[parent] and not @history.is_saved(parent)))
 }
 
 // Once nothing is pending, the branches have led the search to every saved state in its reach.
-proof fn search_is_complete(ledger: Ledger, node: Int, top: Int, skipped: Int?, done: [Bool]) {
+proof fn search_is_complete(ledger: Ledger, node: Int, top: Int, done: [Bool]) {
   require ledger.branches_are_current(), done.size == ledger.accounts.size, 0 <= node < done.size
-  require every other in 0..done.size {
-    done[other] or not ledger.is_due(other, top, skipped, done)
-  }
+  require every other in 0..done.size { done[other] or not ledger.is_due(other, top, done) }
 
   decreases ledger.history.depth(node)
   claim if ledger.accounts[node].leads_to_saved()
-      and rework.is_searched(ledger.history, node, top, skipped) {
+      and rework.is_just_beneath(ledger.history, node, top) {
     done[node]
   }
 
   if node != root {
-    search_is_complete(ledger, ledger.accounts[node].parent, top, skipped, done)
+    search_is_complete(ledger, ledger.accounts[node].parent, top, done)
   }
 }
 
@@ -86,7 +116,10 @@ spec fn Ledger.agrees_with(self, left: Contest) -> Bool {
 
 // The first state in the ranking is the one that the spec's rule picks.
 proof fn first_is_next(ledger: Ledger, left: Contest, first: Candidate) {
-  require ledger.is_sound(), ledger.agrees_with(left), left.shortfall > 0
+  require ledger.is_sound(),
+    ledger.repriced.is_empty(),
+    ledger.agrees_with(left),
+    left.shortfall > 0
   require ledger.ranking.get(first.node) == first
   require every node: Node {
     if ledger.ranking.get(node) is some(other) { is_worth_at_most(first, other) }
