@@ -514,6 +514,7 @@ pub fn Trie.offer(
       or @holds_the_same(before, other)
       or (@held_at(other) is none and before.held_at(other)?.is_pinned == false)
   } by {
+    // Another beginning has another node, so the new state isn't put there.
     paths.one_beginning_each(@paths, beginning, other)
   }
 
@@ -535,6 +536,7 @@ pub fn Trie.offer(
       result is :saved(dropped) and any gone in dropped { gone.beginning == other }
     }
   } by {
+    // The list has the state's node, and that has only one beginning.
     paths.one_beginning_for(@paths, other)
   }
 

@@ -111,6 +111,8 @@ pub proof fn unused_node_can_go<Step: Key + Copy + Owned>(
   claim counted.is_recorded_in(smaller)
 
   unfold counted.is_recorded_in(larger)
+
+  // A count of 0 means that no request begins with that node's steps.
   unfold counted.through(larger, gone)
   prove every request in counted.requests { smaller.node_of(request) is not none } by {
     paths.nodes_stand_for(smaller, request)

@@ -231,6 +231,9 @@ pub fn Ledger.reset(edit self, leaf: Node, parent: Node) {
 
   prove not @is_branch(leaf)
 
+  // Taking this leaf's cost off the total can't overflow.
+  prove 0 <= @total_cost <= Int.max_value()
+
   // A node that outlives most of its children gives back the room that they took. That copies the
   // branches that are left, so it waits until those are few.
   edit siblings = @accounts[@accounts[leaf].parent].branches

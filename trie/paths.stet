@@ -280,6 +280,7 @@ pub proof fn leaves_have_no_children<Step: Key + Copy + Owned>(paths: Paths<Step
     paths.has(paths.parent_of(node)) and not paths.is_leaf(paths.parent_of(node))
   }
 
+  // A parent has an edge from it, and a leaf has none.
   edges.all_are_counted(paths.edges)
 }
 
