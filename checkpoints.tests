@@ -192,6 +192,18 @@ test "the states are weighed again after each one is dropped" {
   expect dropped_for(edit trie, "c", 2) == ["x", "b"]
 }
 
+test "a corrected cost decides the next offer, and so does correcting it again" {
+  var trie = Letters.new(2)
+  trie.record("ab", [1, 1])
+  trie.record("c", [5])
+  trie.record("d", [3])
+  for beginning in ["ab", "c"] { expect dropped_for(edit trie, beginning, 1) == [] }
+  trie.record("a", [10], requests: 0)
+  expect trie.offer("d", "d", 1) == :not_worth_it("d")
+  trie.record("a", [1], requests: 0)
+  expect dropped_for(edit trie, "d", 1) == ["ab"]
+}
+
 test "a deeper state takes the place of one that it makes useless" {
   var trie = Letters.new(1)
   trie.record("ab", [100, 1])
@@ -219,6 +231,16 @@ test "a state of no size is never dropped" {
   _ = dropped_for(edit trie, "a", 0)
   _ = dropped_for(edit trie, "b", 1)
   expect dropped_for(edit trie, "c", 1) == ["b"]
+}
+
+test "a budget of 0 has room for states of no size, pinned or not" {
+  var trie = Letters.new(0)
+  trie.record("ab", [5, 7])
+  expect trie.offer("a", "a", 0, pinned: true) == :saved([])
+  expect trie.offer("ab", "ab", 1) == :no_room("ab")
+  expect trie.offer("ab", "ab", 0) == :saved([])
+  expect trie.set_budget(0) == []
+  expect rework(trie, "a") == 0 and rework(trie, "ab") == 7
 }
 
 test "the largest costs, counts and sizes are weighed exactly" {
@@ -284,6 +306,34 @@ test "a pinned offer pins the state that's already held, and a plain one doesn't
   expect trie.offer("a", "again", 1, pinned: true) == :already_held("again")
   expect trie.offer("a", "again", 1) == :already_held("again")
   expect trie.checkpoint("a") == Checkpoint { size: 1, rework: 1, is_pinned: true }
+}
+
+test "a pinned offer that's too large still pins the state that's already held" {
+  var trie = unrelated(10, [5])
+  expect dropped_for(edit trie, "a", 4) == []
+  expect trie.offer("a", "again", 11, pinned: true) == :already_held("again")
+  expect trie.offer("b", "b", 11, pinned: true) == :not_recorded("b")
+  expect trie.checkpoint("a")?.is_pinned == true and trie.used() == 4
+}
+
+test "pins aren't counted, so one unpinning undoes two, and another does no harm" {
+  var trie = unrelated(10, [5])
+  expect dropped_for(edit trie, "a", 1) == []
+  for _ in 0..2 { trie.pin("a") }
+  for _ in 0..each(1, 2) { trie.unpin("a") }
+  expect trie.remove("a") == "a"
+}
+
+test "a cost that's corrected while a state is pinned counts once it's unpinned" {
+  var trie = Letters.new(2)
+  trie.record("ab", [1, 1])
+  trie.record("c", [5])
+  trie.record("d", [7])
+  expect trie.offer("ab", "ab", 1, pinned: true) == :saved([])
+  expect dropped_for(edit trie, "c", 1) == []
+  trie.record("a", [10], requests: 0)
+  trie.unpin("ab")
+  expect dropped_for(edit trie, "d", 1) == ["c"] and rework(trie, "ab") == 11
 }
 
 test "only a saved state can be pinned or unpinned" {

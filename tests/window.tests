@@ -142,6 +142,33 @@ test "only a recording forgets, even if it has no requests" {
   expect trie.offer("a", "a", 1) == :not_recorded("a")
 }
 
+test "requests for the empty sequence make others fade, and recording it forgets steps" {
+  var trie = Letters.new(10, window: 2)
+  record(edit trie, "a", requests: 2)
+  expect dropped_for(edit trie, "a") == []
+  record(edit trie, "")
+  expect rework(trie, "a") == 5
+  record(edit trie, "")
+  expect rework(trie, "a") == 0 and trie.request_count("") == 2 and trie.lookup("a").state == "a"
+  expect trie.remove("a") == "a" and trie.step_count() == 1
+  record(edit trie, "", requests: 0)
+  expect trie.step_count() == 0
+}
+
+test "a step that's forgotten just after its cost changed leaves nothing behind" {
+  var trie = Letters.new(2, window: 1)
+  trie.record("ab", [1, 1])
+  expect dropped_for(edit trie, "ab") == []
+  trie.record("ac", [9, 1])
+  expect trie.remove("ab") == "ab"
+  trie.record("d", [4])
+  expect trie.step_count() == 1
+  trie.record("ef", [2, 3])
+  expect trie.step_count() == 2
+  expect dropped_for(edit trie, "ef") == [] and rework(trie, "ef") == 5
+  expect trie.set_budget(0) is [gone] and gone.beginning == "ef" and gone.state == "ef"
+}
+
 test "the limit on costs is checked before anything is forgotten" {
   var trie = Letters.new(10, window: 1)
   trie.record("a", [Int.max_value()])
