@@ -8,6 +8,8 @@
 
 pub module
 
+part trie/terms, trie/recording, trie/forgetting, trie/holding
+
 import ./trie/contest { Contest }
 import ./trie/counted { Counted, in_a_row }
 import ./trie/ledger { Ledger }
@@ -269,130 +271,6 @@ pub fn Trie.record(edit self, steps: [Step], costs: [Cost], requests: Size = 1) 
   }
 }
 
-// Adds a sequence and sets its costs. It returns the node that each step leads to.
-fn Trie.add_steps(edit self, steps: [Step], costs: [Cost]) -> List<Node> {
-  spec before = old self
-
-  proved require costs.size == steps.size
-  proved require @ledger.history.has_room_for(costs.sum() - @known_costs(steps).sum(), 0)
-  claim @paths.leads_along(steps, result) and @paths.beginning_of(@last_recorded) == steps
-  claim @last_recorded == paths.end_of(result, result.size)
-  claim @counted == before.counted and identical(@shelf, before.shelf)
-  claim every at, cost in costs { @cost_at(steps[..at + 1]) == cost } by {
-    paths.nodes_stand_for(@paths, steps[..at + 1])
-  }
-
-  claim every other: List<Step> {
-    (other.is_prefix_of(steps) or @cost_at(other) == before.cost_at(other))
-      and @holds_the_same(before, other)
-  } by {
-    paths.nodes_are_kept(before.paths, @paths, other)
-  }
-
-  path = @paths.add(steps)
-  proof known_costs_are_replaced(before, @paths, steps, path, before.known_costs(steps))
-  proof path_can_be_added(before, @paths, steps, path)
-  proof counted.new_nodes_have_none(@counted, before.paths, @paths)
-  proof paths.leaves_stay_or_end(before.paths, @paths, steps, path)
-  @ledger.record(path, costs)
-  if @window_size is not none { @loose_ends.add(@last_recorded) }
-  @last_recorded = path.last() else root
-  path
-}
-
-// Counts requests for the sequence that was just added, which has this path.
-fn Trie.add_requests(edit self, path: [Node], count: Size) {
-  spec steps = (old @paths).beginning_of(old @last_recorded)
-
-  proved require @paths.leads_along(steps, path) and @last_recorded == paths.end_of(path, path.size)
-  proved require @counted.requests.size + count <= Int(@window_size else Int.max_value())
-  claim @counted == (old @counted).then(in_a_row(steps, count)) and @has_the_steps_of(old self)
-
-  if count == 0 { return }
-  @counted = proof_only(@counted.then(in_a_row(steps, count)))
-  proof counted.row_adds_along(old @counted, @counted, @paths, steps, path, count)
-  @ledger.add_requests(@last_recorded, count)
-  @tally.add(path, count)
-  if @window_size is not none {
-    @recent.push(@last_recorded, count)
-    @ledger.note_request(path)
-  }
-}
-
-// Lets the oldest requests fade, until at most `kept` count.
-fn Trie.fade(edit self, kept: Size) {
-  proved require @window_size is not none
-  claim @counted == (old @counted).latest(kept) and @has_the_steps_of(old self)
-
-  while @recent.size > kept {
-    decreases @recent.size
-    invariant @window_size == old @window_size and @has_the_steps_of(old self)
-
-    // Only the oldest have faded, and no more of them than had to.
-    invariant @counted == (old @counted).latest(@recent.size)
-      and @recent.size >= min(kept, old @recent.size)
-
-    @fade_oldest(@recent.size - kept)
-  }
-}
-
-// Lets the oldest batch fade, or just `most` of its requests.
-fn Trie.fade_oldest(edit self, most: Size) {
-  proved require @window_size is not none and 0 < most <= @recent.size
-  claim old @recent.size - most <= @recent.size < old @recent.size
-  claim @counted == (old @counted).latest(@recent.size) and @has_the_steps_of(old self)
-
-  faded = @recent.take_oldest(most)
-  prove (old @recent).ends()[0] == faded.end
-  path = @paths.path_to(faded.end)
-  spec steps = @paths.beginning_of(faded.end)
-  @counted = proof_only(@counted.latest(@recent.size))
-  prove old @counted == in_a_row(steps, faded.count).then(@counted)
-  proof counted.row_adds_along(@counted, old @counted, @paths, steps, path, faded.count)
-  proof paths.leaves_stay_or_end(@paths, @paths, steps, path)
-  prove paths.end_of(path, path.size) == faded.end by { paths.nodes_stand_for(@paths, steps) }
-  prove @ledger.history.requests(faded.end) == @counted.ending_at(@paths, faded.end) + faded.count
-  @ledger.add_requests(faded.end, -faded.count)
-  @tally.add(path, -faded.count)
-  @loose_ends.add(faded.end)
-}
-
-// Forgets every step that's no longer needed, from the leaves up.
-fn Trie.forget(edit self) {
-  claim @loose_ends.is_empty() and @only_forgot(old self)
-  claim every other: List<Step> {
-    (@cost_at(other) is none or @cost_at(other) == (old self).cost_at(other))
-      and @holds_the_same(old self, other)
-  } by {
-    paths.nodes_are_kept(@paths, old @paths, other)
-  }
-
-  while not @loose_ends.is_empty() {
-    decreases (@paths.step_count(), @loose_ends.size)
-
-    @settle(@loose_ends.key_at(@loose_ends.size - 1))
-  }
-}
-
-// Forgets a loose end if it's a leaf that nothing needs. Its parent is then a loose end.
-fn Trie.settle(edit self, node: Node) {
-  proved require @loose_ends.has(node)
-  claim @only_forgot(old self)
-  claim @step_count() < (old self).step_count()
-    or (@step_count() == (old self).step_count() and @loose_ends.size < old @loose_ends.size)
-
-  @loose_ends.swap_remove(node)
-  if node == @last_recorded or not @paths.is_leaf(node) { return }
-  if @tally.count(node) > 0 or @shelf.held.has(node) { return }
-
-  proof paths.leaves_have_no_children(@paths)
-  @loose_ends.add(@paths.parent(node))
-  @paths.remove(node)
-  proof counted.unused_node_can_go(@counted, @paths, old @paths, node)
-  proof counted.new_nodes_have_none(@counted, @paths, old @paths)
-  @ledger.reset(node, root)
-}
-
 // Returns the costs of the longest beginning of `steps` that has been recorded.
 pub fn Trie.known_costs(self, steps: [Step]) -> List<Cost> {
   claim never panics
@@ -629,59 +507,6 @@ pub fn Trie.set_budget(edit self, budget: Size) -> List<Dropped<Step, State>> fa
   dropped
 }
 
-// Takes the victims' states off the shelf.
-fn hand_back<Step: Key + Copy + Owned, State: Owned>(
-  edit states: Shelf<State>,
-  shape: Paths<Step>,
-  victims: [Candidate],
-) -> List<Dropped<Step, State>> {
-  spec before = old states
-
-  proved require ledger.are_distinct(victims)
-  proved require every victim in victims {
-    shape.has(victim.node) and before.droppable_size(victim.node) == victim.size
-  }
-
-  claim result.size == victims.size and states.budget == before.budget
-  claim every node: Node {
-    states.held.has(node) == (before.held.has(node) and not ledger.is_among(node, victims))
-  }
-
-  claim states.used == before.used - victims.sum(victim => victim.size)
-  claim every at, gone in result {
-    shape.node_of(gone.beginning) == victims[at].node
-      and before.held.get(victims[at].node) is some(held)
-      and identical(gone.state, held.state)
-  }
-
-  claim every node: Node {
-    if ledger.is_among(node, victims) {
-      not states.held.has(node) and any gone in result { shape.node_of(gone.beginning) == node }
-    } else {
-      identical(states.held.get(node), before.held.get(node))
-    }
-  }
-
-  var dropped = List<Dropped<Step, State>>()
-  for at, victim in victims {
-    invariant states.used == before.used - victims[..at].sum(gone => gone.size)
-    invariant dropped.size == at
-
-    invariant every i, other in victims { states.held.has(other.node) == (i >= at) }
-    invariant every other: Node {
-      identical(states.held.get(other), before.held.get(other))
-        or (ledger.is_among(other, victims) and not states.held.has(other))
-    }
-
-    dropped.push(Dropped {
-      beginning: shape.steps_to(victim.node),
-      state: states.remove(victim.node),
-    })
-  }
-
-  dropped
-}
-
 // Keeps the state that's saved for this beginning until `unpin`. Pins aren't counted, so one
 // `unpin` undoes any number of them.
 pub fn Trie.pin(edit self, beginning: [Step]) fails Problem {
@@ -769,174 +594,4 @@ pub fn Trie.saved_beginnings(self) -> List<List<Step>> {
   }
 
   @shelf.held.map((node, _) => @paths.steps_to(node))
-}
-
-fn Trie.saved_node(self, beginning: [Step]) -> Node? {
-  node = try @paths.find(beginning)
-  if @shelf.held.has(node) { node } else { none }
-}
-
-fn Trie.set_pinned(edit self, node: Node, is_pinned: Bool) {
-  require @shelf.held.has(node)
-
-  if @shelf.held[node].is_pinned == is_pinned { return }
-  if is_pinned { @ledger.unrank(node) } else { @ledger.rank(node, @shelf.held[node].size) }
-  @shelf.set_pinned(node, is_pinned)
-}
-
-// What's held for exactly this beginning. The claims above are written in terms of it.
-spec fn Trie.held_at(self, beginning: [Step]) -> read Held<State>? {
-  node = @paths.node_of(beginning) else return none
-  @shelf.held.get(node)
-}
-
-spec fn Trie.holds(self, beginning: [Step], state: State, size: Size, is_pinned: Bool) -> Bool {
-  held = @held_at(beginning) else return false
-  identical(held.state, state) and held.size == size and held.is_pinned == is_pinned
-}
-
-spec fn Trie.holds_the_same(self, before: Trie<Step, State>, beginning: [Step]) -> Bool {
-  identical(@held_at(beginning), before.held_at(beginning))
-}
-
-// The cost of a beginning's last step, if that beginning has been recorded.
-spec fn Trie.cost_at(self, beginning: [Step]) -> Int? {
-  node = @paths.node_of(beginning) else return none
-  @ledger.history.cost(node)
-}
-
-// The requests that have been counted for exactly this sequence.
-spec fn Trie.requests_for(self, steps: [Step]) -> Int {
-  node = @paths.node_of(steps) else return 0
-  @ledger.history.requests(node)
-}
-
-// Whether it's a beginning of the sequence just recorded, of a request that counts, or of one that
-// has a saved state.
-spec fn Trie.needs(self, beginning: [Step], recorded: [Step]) -> Bool {
-  beginning.is_prefix_of(recorded)
-    or (any request in @counted.requests { beginning.is_prefix_of(request) })
-    or any node, _ in @shelf.held { beginning.is_prefix_of(@paths.beginning_of(node)) }
-}
-
-// It has the same steps, costs and states, and the same sequence was recorded last.
-spec fn Trie.has_the_steps_of(self, before: Trie<Step, State>) -> Bool {
-  identical(@paths, before.paths) and @keeps_what_is_left(before)
-}
-
-spec fn Trie.only_forgot(self, before: Trie<Step, State>) -> Bool {
-  before.paths.grew_from(@paths) and @counted == before.counted and @keeps_what_is_left(before)
-}
-
-spec fn Trie.keeps_what_is_left(self, before: Trie<Step, State>) -> Bool {
-  identical(@shelf, before.shelf) and @last_recorded == before.last_recorded and every node: Node {
-    if @paths.has(node) {
-      @ledger.history.cost(node) == before.ledger.history.cost(node)
-    }
-  }
-}
-
-// Whether the queue has the node of each request that counts, in order.
-spec fn are_queued<Step: Key + Copy + Owned>(
-  all: Counted<Step>,
-  queue: Recent,
-  shape: Paths<Step>,
-) -> Bool {
-  queue.ends().size == all.requests.size and every at, end in queue.ends() {
-    shape.has(end) and shape.beginning_of(end) == all.requests[at]
-  }
-}
-
-// The contest that starts when a state is offered for a node.
-spec fn Trie.contest(self, node: Node, size: Size, is_pinned: Bool) -> Contest {
-  require @paths.has(node)
-
-  @ledger.contest(node, if is_pinned { 0 } else { size }, @used() + size - @budget())
-}
-
-spec fn Trie.nodes_of(self, dropped: [Dropped<Step, State>]) -> List<Int> {
-  dropped.map(gone => Int(@paths.node_of(gone.beginning) else root))
-}
-
-// Whether these are the costs of the first steps, up to one that hasn't been recorded.
-spec fn Trie.are_known_costs(self, steps: [Step], costs: [Cost]) -> Bool {
-  costs.size <= steps.size
-    and (every at, cost in costs { @cost_at(steps[..at + 1]) == cost })
-    and (costs.size == steps.size or @cost_at(steps[..costs.size + 1]) is none)
-}
-
-// The costs that `record` takes off the total are those that its path had.
-proof fn known_costs_are_replaced<Step: Key + Copy + Owned, State: Owned>(
-  before: Trie<Step, State>,
-  grown: Paths<Step>,
-  steps: [Step],
-  path: [Node],
-  known: [Cost],
-) {
-  require grown.added(before.paths, steps, path)
-  require before.are_known_costs(steps, known)
-  claim path.sum(node => before.ledger.history.cost(node)) == known.sum()
-
-  prove every at, node in path {
-    before.ledger.history.cost(node) == if at < known.size { known[at] } else { 0 }
-  } by {
-    paths.nodes_stand_for(grown, steps[..at + 1])
-    paths.nodes_are_kept(before.paths, grown, steps[..at + 1])
-    if at >= known.size {
-      paths.stays_outside(before.paths, steps, known.size + 1, at + 1)
-    }
-  }
-
-  prove path[..known.size].sum(node => before.ledger.history.cost(node)) == known.sum()
-}
-
-// A new node has a blank account, or none yet.
-proof fn path_can_be_added<Step: Key + Copy + Owned, State: Owned>(
-  before: Trie<Step, State>,
-  grown: Paths<Step>,
-  steps: [Step],
-  path: [Node],
-) {
-  require grown.added(before.paths, steps, path)
-  claim before.ledger.history.can_add(path)
-}
-
-// With no loose ends, a beginning is recorded just if it's needed.
-proof fn just_the_needed_are_left<Step: Key + Copy + Owned, State: Owned>(
-  trie: Trie<Step, State>,
-  beginning: [Step],
-) {
-  require trie.window_size is not none, trie.loose_ends.is_empty()
-
-  spec recorded = trie.paths.beginning_of(trie.last_recorded)
-  claim (trie.paths.node_of(beginning) is not none) == trie.needs(beginning, recorded)
-
-  if trie.paths.node_of(beginning) is some(node) {
-    leads_to_a_needed_leaf(trie, node, beginning)
-  } else {
-    prove every node: Node {
-      not (trie.paths.has(node) and beginning.is_prefix_of(trie.paths.beginning_of(node)))
-    } by {
-      paths.nodes_stand_for(trie.paths, trie.paths.beginning_of(node))
-      paths.beginnings_are_added(trie.paths, beginning, trie.paths.beginning_of(node))
-    }
-  }
-}
-
-proof fn leads_to_a_needed_leaf<Step: Key + Copy + Owned, State: Owned>(
-  trie: Trie<Step, State>,
-  node: Node,
-  beginning: [Step],
-) {
-  require trie.window_size is not none, trie.loose_ends.is_empty()
-  require trie.paths.has(node), beginning.is_prefix_of(trie.paths.beginning_of(node))
-  decreases trie.paths.depth_limit() - trie.paths.beginning_of(node).size
-  claim trie.needs(beginning, trie.paths.beginning_of(trie.last_recorded))
-
-  if trie.paths.is_leaf(node) {
-    unfold trie.counted.through(trie.paths, node)
-  } else if node != root {
-    child = trie.paths.some_child(node)
-    leads_to_a_needed_leaf(trie, child, beginning)
-  }
 }

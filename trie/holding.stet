@@ -1,0 +1,69 @@
+// The steps by which the calls pin a saved state, or hand it back.
+
+part of checkpoints
+
+fn Trie.saved_node(self, beginning: [Step]) -> Node? {
+  node = try @paths.find(beginning)
+  if @shelf.held.has(node) { node } else { none }
+}
+
+fn Trie.set_pinned(edit self, node: Node, is_pinned: Bool) {
+  require @shelf.held.has(node)
+
+  if @shelf.held[node].is_pinned == is_pinned { return }
+  if is_pinned { @ledger.unrank(node) } else { @ledger.rank(node, @shelf.held[node].size) }
+  @shelf.set_pinned(node, is_pinned)
+}
+
+// Takes the victims' states off the shelf.
+fn hand_back<Step: Key + Copy + Owned, State: Owned>(
+  edit states: Shelf<State>,
+  shape: Paths<Step>,
+  victims: [Candidate],
+) -> List<Dropped<Step, State>> {
+  spec before = old states
+
+  proved require ledger.are_distinct(victims)
+  proved require every victim in victims {
+    shape.has(victim.node) and before.droppable_size(victim.node) == victim.size
+  }
+
+  claim result.size == victims.size and states.budget == before.budget
+  claim every node: Node {
+    states.held.has(node) == (before.held.has(node) and not ledger.is_among(node, victims))
+  }
+
+  claim states.used == before.used - victims.sum(victim => victim.size)
+  claim every at, gone in result {
+    shape.node_of(gone.beginning) == victims[at].node
+      and before.held.get(victims[at].node) is some(held)
+      and identical(gone.state, held.state)
+  }
+
+  claim every node: Node {
+    if ledger.is_among(node, victims) {
+      not states.held.has(node) and any gone in result { shape.node_of(gone.beginning) == node }
+    } else {
+      identical(states.held.get(node), before.held.get(node))
+    }
+  }
+
+  var dropped = List<Dropped<Step, State>>()
+  for at, victim in victims {
+    invariant states.used == before.used - victims[..at].sum(gone => gone.size)
+    invariant dropped.size == at
+
+    invariant every i, other in victims { states.held.has(other.node) == (i >= at) }
+    invariant every other: Node {
+      identical(states.held.get(other), before.held.get(other))
+        or (ledger.is_among(other, victims) and not states.held.has(other))
+    }
+
+    dropped.push(Dropped {
+      beginning: shape.steps_to(victim.node),
+      state: states.remove(victim.node),
+    })
+  }
+
+  dropped
+}
