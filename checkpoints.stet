@@ -15,7 +15,7 @@ import ./trie/counted { Counted, in_a_row }
 import ./trie/ledger { Ledger }
 import ./trie/paths { Node, Paths, root }
 import ./trie/ranking { Candidate }
-import ./trie/recent { Recent }
+import ./trie/retention { Retention }
 import ./trie/rework { loss }
 import ./trie/shelf { Held, Shelf }
 import ./trie/tally { Tally }
@@ -76,12 +76,7 @@ pub type Trie<Step: Key + Copy + Owned, State: Owned> {
   ledger: Ledger,
   shelf: Shelf<State>,
   tally: Tally = Tally.new(),
-  window_size: Window?,
-  recent: Recent = Recent.new(),  // It's empty if there's no window.
-  // The nodes that may not be needed any more, so that forgetting doesn't have to search for them.
-  // It's empty too if there's no window.
-  loose_ends: Set<Node> = Set(),
-  last_recorded: Node = root,  // Where the latest sequence ends.
+  retention: Retention,
   counted: ProofOnly<Counted<Step>> = proof_only(Counted { requests: [] }),
 }
   claim every node: Node {
@@ -103,17 +98,15 @@ pub type Trie<Step: Key + Copy + Owned, State: Owned> {
     @ledger.history.requests(node) == @counted.ending_at(@paths, node)
   }
   claim every node: Node { @tally.count(node) == @counted.through(@paths, node) }
-  claim if @window_size is some(window) {
-    @recent.size <= window and are_queued(@counted, @recent, @paths)
-  }
+  claim if @retention.window() is not none { are_queued(@counted, @retention.ends(), @paths) }
   // A leaf that nothing needs is among the loose ends, so the next recording will forget it.
-  claim @paths.has(@last_recorded)
+  claim @paths.has(@retention.last_recorded())
   claim every node: Node {
-    if @window_size is not none and @paths.is_leaf(node) {
-      node == @last_recorded
+    if @retention.window() is not none and @paths.is_leaf(node) {
+      node == @retention.last_recorded()
         or @tally.count(node) > 0
         or @shelf.held.has(node)
-        or @loose_ends.has(node)
+        or @retention.is_loose(node)
     }
   }
   claim every method { @window() == (old self).window() }
@@ -145,7 +138,12 @@ pub fn Trie.new(budget: Size, window: Window? = none) -> Trie<Step, State> {
       and (beginning.is_empty() or result.cost_at(beginning) is none)
   }
 
-  Trie { paths: Paths.new(), ledger: Ledger.new(), shelf: Shelf.new(budget), window_size: window }
+  Trie {
+    paths: Paths.new(),
+    ledger: Ledger.new(),
+    shelf: Shelf.new(budget),
+    retention: Retention.new(window),
+  }
 }
 
 pub fn Trie.budget(self) -> Size {
@@ -159,7 +157,7 @@ pub fn Trie.window(self) -> Window? {
   claim never panics
   claim terminates
 
-  @window_size
+  @retention.window()
 }
 
 // Returns the total size of the saved states.
@@ -257,17 +255,16 @@ pub fn Trie.record(edit self, steps: [Step], costs: [Cost], requests: Size = 1) 
   if not @ledger.can_count(known, costs, requests) { fail :totals_too_large }
 
   path = @add_steps(steps, costs)
-  if @window_size is some(window) {
-    // The old requests fade first, so that there are never more than the window holds.
-    count = min(requests, window)
-    @fade(window - count)
-    @add_requests(path, count)
-    @forget()
-    prove every other: List<Step> { (@cost_at(other) is not none) == @needs(other, steps) } by {
-      just_the_needed_are_left(self, other)
-    }
-  } else {
-    @add_requests(path, requests)
+
+  // The old requests fade first, so that there are never more than the window holds.
+  count = min(requests, @window() else requests)
+  @fade_for(count)
+  @add_requests(steps, path, count)
+  @forget()
+  prove every other: List<Step> {
+    if @window() is not none { (@cost_at(other) is not none) == @needs(other, steps) }
+  } by {
+    just_the_needed_are_left(self, other)
   }
 }
 
@@ -429,9 +426,7 @@ pub fn Trie.offer(
   shortfall = @shelf.used + size - @shelf.budget
   proof shelf.unpinned_sizes_add_up(@shelf, @ledger.droppable_sizes())
   victims = @ledger.admit(node, size, pinned, shortfall) else return :not_worth_it(state)
-  if @window_size is not none { @loose_ends.extend(victims.map(victim => victim.node)) }
-
-  dropped = hand_back(edit @shelf, @paths, victims)
+  dropped = hand_back(edit @shelf, edit @retention, @paths, victims)
 
   // The ledger is now ahead of the shelf by just the new state. The proof is slow without these
   // steps.
@@ -500,9 +495,7 @@ pub fn Trie.set_budget(edit self, budget: Size) -> List<Dropped<Step, State>> fa
 
   proof shelf.unpinned_sizes_add_up(@shelf, @ledger.droppable_sizes())
   victims = @ledger.shed(@shelf.used - budget)
-  if @window_size is not none { @loose_ends.extend(victims.map(victim => victim.node)) }
-
-  dropped = hand_back(edit @shelf, @paths, victims)
+  dropped = hand_back(edit @shelf, edit @retention, @paths, victims)
   @shelf.set_budget(budget)
   dropped
 }
@@ -556,9 +549,8 @@ pub fn Trie.remove(edit self, beginning: [Step]) -> State? fails Problem {
   node = try @paths.find(beginning)
   if (try @shelf.held.get(node)).is_pinned { fail :pinned }
 
-  if @window_size is not none { @loose_ends.add(node) }
   @ledger.drop(node)
-  @shelf.remove(node)
+  take_state(edit @shelf, edit @retention, node)
 }
 
 // Describes the state that's saved for exactly this beginning, if there is one.

@@ -15,9 +15,18 @@ fn Trie.set_pinned(edit self, node: Node, is_pinned: Bool) {
   @shelf.set_pinned(node, is_pinned)
 }
 
+// Takes a state off the shelf. Each one leaves this way, so that its steps can be forgotten.
+fn take_state<State: Owned>(edit states: Shelf<State>, edit kept: Retention, node: Node) -> State {
+  proved require states.held.has(node) and not states.held[node].is_pinned
+
+  kept.note_loose_end(node)
+  states.remove(node)
+}
+
 // Takes the victims' states off the shelf.
 fn hand_back<Step: Key + Copy + Owned, State: Owned>(
   edit states: Shelf<State>,
+  edit kept: Retention,
   shape: Paths<Step>,
   victims: [Candidate],
 ) -> List<Dropped<Step, State>> {
@@ -48,10 +57,15 @@ fn hand_back<Step: Key + Copy + Owned, State: Owned>(
     }
   }
 
+  claim kept.only_loosened(old kept)
+    and every victim in victims { kept.window() is none or kept.is_loose(victim.node) }
+
   var dropped = List<Dropped<Step, State>>()
   for at, victim in victims {
     invariant states.used == before.used - victims[..at].sum(gone => gone.size)
     invariant dropped.size == at
+    invariant kept.only_loosened(old kept)
+    invariant every gone in victims[..at] { kept.window() is none or kept.is_loose(gone.node) }
 
     invariant every i, other in victims { states.held.has(other.node) == (i >= at) }
     invariant every other: Node {
@@ -61,7 +75,7 @@ fn hand_back<Step: Key + Copy + Owned, State: Owned>(
 
     dropped.push(Dropped {
       beginning: shape.steps_to(victim.node),
-      state: states.remove(victim.node),
+      state: take_state(edit states, edit kept, victim.node),
     })
   }
 

@@ -8,8 +8,8 @@ fn Trie.add_steps(edit self, steps: [Step], costs: [Cost]) -> List<Node> {
 
   proved require costs.size == steps.size
   proved require @ledger.history.has_room_for(costs.sum() - @known_costs(steps).sum(), 0)
-  claim @paths.leads_along(steps, result) and @paths.beginning_of(@last_recorded) == steps
-  claim @last_recorded == paths.end_of(result, result.size)
+  claim @paths.leads_along(steps, result)
+  claim @window() is none or @paths.beginning_of(@retention.last_recorded()) == steps
   claim @counted == before.counted and identical(@shelf, before.shelf)
   claim every at, cost in costs { @cost_at(steps[..at + 1]) == cost } by {
     paths.nodes_stand_for(@paths, steps[..at + 1])
@@ -28,28 +28,26 @@ fn Trie.add_steps(edit self, steps: [Step], costs: [Cost]) -> List<Node> {
   proof counted.new_nodes_have_none(@counted, before.paths, @paths)
   proof paths.leaves_stay_or_end(before.paths, @paths, steps, path)
   @ledger.record(path, costs)
-  if @window_size is not none { @loose_ends.add(@last_recorded) }
-  @last_recorded = path.last() else root
+  @retention.note_recording(path.last() else root)
   path
 }
 
 // Counts requests for the sequence that was just added, which has this path.
-fn Trie.add_requests(edit self, path: [Node], count: Size) {
-  spec steps = (old @paths).beginning_of(old @last_recorded)
-
-  proved require @paths.leads_along(steps, path) and @last_recorded == paths.end_of(path, path.size)
-  proved require @counted.requests.size + count <= Int(@window_size else Int.max_value())
+fn Trie.add_requests(edit self, steps: [Step], path: [Node], count: Size) {
+  proved require @paths.leads_along(steps, path)
+  proved require @counted.requests.size + count <= Int(@window() else Int.max_value())
   claim @counted == (old @counted).then(in_a_row(steps, count)) and @has_the_steps_of(old self)
 
   if count == 0 { return }
   @counted = proof_only(@counted.then(in_a_row(steps, count)))
   proof counted.row_adds_along(old @counted, @counted, @paths, steps, path, count)
-  @ledger.add_requests(@last_recorded, count)
+  end = path.last() else root
+  @ledger.add_requests(end, count)
   @tally.add(path, count)
-  if @window_size is not none {
-    @recent.push(@last_recorded, count)
-    @ledger.note_request(path)
-  }
+  @retention.note_requests(end, count)
+
+  // Stale states only go first with a window.
+  if @window() is not none { @ledger.note_request(path) }
 }
 
 // The costs that `record` takes off the total are those that its path had.
