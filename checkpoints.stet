@@ -378,41 +378,13 @@ pub fn Trie.offer(
     }
   }
 
-  // The last state to go couldn't have stayed.
-  claim if result is :saved(dropped) and dropped.last() is some(last) {
-    before.held_at(last.beginning) is some(held) and @used() + held.size > @budget()
+  // Any other state is as it was, unless it's handed back as dropped.
+  claim if result is :saved(dropped) { @dropped_just(dropped, before, offered: beginning) } by {
+    paths.one_beginning_each(@paths)
   }
-
-  // Any other state is as it was, or else it wasn't pinned and has gone.
-  claim every other: List<Step> {
-    other == beginning
-      or @holds_the_same(before, other)
-      or (@held_at(other) is none and before.held_at(other)?.is_pinned == false)
-  } by {
-    // Another beginning has another node, so the new state isn't put there.
-    paths.one_beginning_each(@paths, beginning, other)
-  }
-
-  // Each state in the list was held for that beginning, wasn't pinned, and has gone.
-  claim if result is :saved(dropped) {
-    every gone in dropped {
-      before.held_at(gone.beginning) is some(held)
-        and identical(gone.state, held.state)
-        and not held.is_pinned
-        and @held_at(gone.beginning) is none
-    }
-  }
-
-  // Each state that has gone is in the list, just once.
-  claim if result is :saved(dropped) { dropped.all_distinct(gone => gone.beginning) }
 
   claim every other: List<Step> {
-    if before.held_at(other) is not none and @held_at(other) is none {
-      result is :saved(dropped) and any gone in dropped { gone.beginning == other }
-    }
-  } by {
-    // The list has the state's node, and that has only one beginning.
-    paths.one_beginning_for(@paths, other)
+    result is :saved(_) or other == beginning or @holds_the_same(before, other)
   }
 
   node = @paths.find(beginning) else return :not_recorded(state)
@@ -468,27 +440,9 @@ pub fn Trie.set_budget(edit self, budget: Size) -> List<Dropped<Step, State>> fa
     before.ledger.contest_for(before.used() - budget).is_settled_by(before.nodes_of(result))
   }
 
-  // The last state to go couldn't have stayed.
-  claim if succeeds and result.last() is some(last) {
-    before.held_at(last.beginning) is some(held) and @used() + held.size > budget
-  }
-
-  // Each state in the list was held for that beginning, wasn't pinned, and has gone.
-  claim if succeeds {
-    every gone in result {
-      before.held_at(gone.beginning) is some(held)
-        and identical(gone.state, held.state)
-        and not held.is_pinned
-        and @held_at(gone.beginning) is none
-    }
-  }
-
-  // None is in the list twice, and any other state is as it was.
-  claim if succeeds { result.all_distinct(gone => gone.beginning) }
-  claim every other: List<Step> {
-    @holds_the_same(before, other) or (succeeds and any gone in result { gone.beginning == other })
-  } by {
-    paths.one_beginning_for(@paths, other)
+  // Each state is as it was, unless it's handed back as dropped.
+  claim if succeeds { @dropped_just(result, before, offered: none) } by {
+    paths.one_beginning_each(@paths)
   }
 
   if budget < @shelf.pinned_size { fail :pinned_over_budget }
@@ -498,6 +452,36 @@ pub fn Trie.set_budget(edit self, budget: Size) -> List<Dropped<Step, State>> fa
   dropped = hand_back(edit @shelf, edit @retention, @paths, victims)
   @shelf.set_budget(budget)
   dropped
+}
+
+// What `offer` and `set_budget` both promise of the states that they hand back as dropped.
+spec fn Trie.dropped_just(
+  self,
+  dropped: [Dropped<Step, State>],
+  before: Trie<Step, State>,
+  offered: List<Step>?,
+) -> Bool {
+  // Each was held for that beginning, wasn't pinned, and has gone. None is listed twice.
+  have_gone = dropped.all_distinct(gone => gone.beginning) and every gone in dropped {
+    before.held_at(gone.beginning) is some(held)
+      and identical(gone.state, held.state)
+      and not held.is_pinned
+      and @held_at(gone.beginning) is none
+  }
+
+  // The last to go couldn't have stayed.
+  had_to_go = dropped.is_empty()
+    or (before.held_at(dropped[dropped.size - 1].beginning) is some(last)
+      and @used() + last.size > @budget())
+
+  // No other state has come, gone or changed, except at the beginning that was offered.
+  rest_stay = every other: List<Step> {
+    other == offered
+      or @holds_the_same(before, other)
+      or any gone in dropped { gone.beginning == other }
+  }
+
+  have_gone and had_to_go and rest_stay
 }
 
 // Keeps the state that's saved for this beginning until `unpin`. Pins aren't counted, so one

@@ -4,7 +4,8 @@
 import ./history { History }
 import ./rework { loss }
 
-// The saved states, with an offered one among them, and how far they are over the budget.
+// The states that compete for space, and how far they are over the budget. For a lower budget
+// those are the saved states, and for an offer they include the offered one too.
 pub spec data Contest {
   history: History,
   // What each node's state would free. That's 0 if it has none, or if it's pinned.

@@ -314,17 +314,11 @@ pub spec fn Paths.some_child(self, node: Node) -> Node {
 }
 
 // No two beginnings share a node.
-pub proof fn one_beginning_each<Step: Key + Copy + Owned>(
-  paths: Paths<Step>,
-  a: [Step],
-  b: [Step],
-) {
-  claim if paths.node_of(a) is some(node) and paths.node_of(b) == node { a == b }
-}
-
-pub proof fn one_beginning_for<Step: Key + Copy + Owned>(paths: Paths<Step>, a: [Step]) {
-  claim every b: List<Step> {
-    if paths.node_of(a) is some(node) and paths.node_of(b) == node { a == b }
+pub proof fn one_beginning_each<Step: Key + Copy + Owned>(paths: Paths<Step>) {
+  claim every a: List<Step> {
+    every b: List<Step> {
+      if paths.node_of(a) is some(node) and paths.node_of(b) == node { a == b }
+    }
   }
 }
 
