@@ -82,12 +82,13 @@ pub type Trie<Step: Key + Copy + Owned, State: Owned> {
   claim every node: Node {
     if @ledger.history.is_saved(node) { @paths.has(node) }
   }
-  // The ledger has the same nodes and the same saved states, and all that it keeps is up to date.
+  // The ledger has the same nodes and the same saved states.
   claim every node: Node {
     @ledger.history.parent(node) == @paths.parent_of(node)
       and if @paths.has(node) { @ledger.history.has(node) } else { @ledger.history.cost(node) == 0 }
   }
   claim every node: Node { @ledger.history.is_saved(node) == @shelf.held.has(node) }
+  // Its numbers are up to date, apart from a ranking that it refreshes before each drop.
   claim @ledger.is_sound()
   // Just the unpinned states are in line to be dropped.
   claim every node: Node { @ledger.ranking.size_of(node) == @shelf.droppable_size(node) }

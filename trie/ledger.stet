@@ -20,9 +20,11 @@ type Account {
   cost: Cost = 0,
   // The requests that end at or beneath this node, and have no deeper saved state on their way.
   demand: Int = 0,
-  // If a state is saved here, the cost of making it again from the saved state above, or the root.
-  // It's for the ranking, and is out of date while a step on that way is repriced.
-  redo_cost: Int? = none,
+  is_saved: Bool = false,
+  // If a state is saved here, what it cost to make it again when that was last worked out. That's
+  // stale while a step on its way is repriced, so it's only for the ranking. `Ledger.redo_cost`
+  // gives the latest.
+  cached_redo_cost: Int = 0,
   // How many offers were weighed before the latest one here.
   arrival: u64 = 0,
   // The children with a saved state at or beneath them, so that a search for those skips the rest.
@@ -31,14 +33,13 @@ type Account {
   branch_at: Size = 0,
 }
 
-fn Account.is_saved(self) -> Bool { @redo_cost is not none }
+fn Account.leads_to_saved(self) -> Bool { @is_saved or not @branches.is_empty() }
 
-fn Account.leads_to_saved(self) -> Bool { @is_saved() or not @branches.is_empty() }
+// It's stale whenever the cached redo cost is. `Ledger.rework` never is.
+fn Account.cached_rework(self) -> i128 {
+  proved require @is_saved
 
-fn Account.rework(self) -> i128 {
-  proved require @is_saved()
-
-  i128(@demand) * (@redo_cost else panic("only a saved state has rework"))
+  i128(@demand) * @cached_redo_cost
 }
 
 // A node that a search down has yet to look at, and the cost of getting to its parent.
@@ -46,6 +47,7 @@ type Visit { node: Node, cost_above: Int }
 
 pub type Ledger {
   accounts: List<Account>,
+  // It ranks by cached reworks, so `reweigh` has to come before a state is chosen from it.
   pub readonly ranking: Ranking = Ranking.new(),
   // The nodes whose new costs have yet to reach the states at or beneath them.
   repriced: Set<Node> = Set(),
@@ -61,10 +63,10 @@ pub type Ledger {
 }
   claim @accounts.size == @history.places.size
   claim every node, account in @accounts {
-    account.parent == @history.parent(node) and account.is_saved() == @history.is_saved(node)
+    account.parent == @history.parent(node) and account.is_saved == @history.is_saved(node)
   }
   claim @accounts[root].parent == root
-  claim every account in @accounts { account.demand >= 0 and (account.redo_cost else 0) >= 0 }
+  claim every account in @accounts { account.demand >= 0 and account.cached_redo_cost >= 0 }
   claim @history.has_room_for(0, 0)
   claim every node: Node {
     if @repriced.has(node) { root < node < @accounts.size }
@@ -76,23 +78,23 @@ pub type Ledger {
         and @accounts[branch].branch_at == at
     }
   }
-  // A state is ranked by the numbers that its account has now.
+  // A state is ranked by the numbers that its account has now, even if those are stale.
   claim every node: Node {
     if @ranking.get(node) is some(candidate) {
       node < @accounts.size
-        and @accounts[node].redo_cost is some(redo_cost)
-        and candidate.rework == @accounts[node].demand * redo_cost
+        and @accounts[node].is_saved
+        and candidate.rework == @accounts[node].demand * @accounts[node].cached_redo_cost
     }
   }
 
-// All that the ledger keeps agrees with its history. Only its private methods break this, partway
-// through a change.
+// The ledger agrees with its history, except that a cached redo cost may be stale while a step on
+// its way is repriced. Only its private methods break this, partway through a change.
 pub spec fn Ledger.is_sound(self) -> Bool {
   @costs_are_current()
     and @totals_are_current()
     and @demands_are_current()
     and @branches_are_current()
-    and @redo_costs_are_current()
+    and @only_repriced_are_stale()
 }
 
 pub fn Ledger.new() -> Ledger {
@@ -109,7 +111,7 @@ pub fn Ledger.cost(self, node: Node) -> Cost {
   @accounts[node].cost
 }
 
-// Returns the rework that the loss of a saved state would add.
+// Returns the rework that the loss of a saved state would add, from the latest costs.
 pub fn Ledger.rework(self, node: Node) -> i128 {
   proved require @is_sound() and @history.is_saved(node)
   claim result == rework.loss(@history, node) by { rework.loss_is_a_product(@history, node) }
@@ -212,7 +214,7 @@ fn Ledger.add_blanks(edit self, last: Node) {
     @accounts.push(Account { parent: root })
     spec smaller = @history
     @history = proof_only(@history.with_blank())
-    proof rework.requests_add_demand(smaller, @history, root, 0)
+    proof rework.demands_are_kept(smaller, @history)
     proof rework.redo_costs_are_kept(smaller, @history, @repriced)
   }
 }
@@ -403,7 +405,7 @@ pub fn Ledger.rank(edit self, node: Node, size: Size) {
   account = @accounts[node]
   @ranking.add(Candidate {
     node,
-    rework: account.rework(),
+    rework: account.cached_rework(),
     size,
     last_request: if node < @last_requests.size { @last_requests[node] } else { 0 },
     arrival: account.arrival,
@@ -421,7 +423,8 @@ fn Ledger.save(edit self, node: Node) {
 
   redo_cost = @redo_cost(node)
   @link_branch(node)
-  @accounts[node].redo_cost = redo_cost
+  @accounts[node].is_saved = true
+  @accounts[node].cached_redo_cost = redo_cost
   @history = proof_only(@history.with_saved(node, true))
   proof rework.state_takes_demand(old @history, @history, node)
   proof rework.state_changes_ways_beneath(old @history, @history, node, @repriced)
@@ -437,7 +440,7 @@ pub fn Ledger.drop(edit self, node: Node) {
     @ranking.size_of(other) == if other == node { 0 } else { (old @ranking).size_of(other) }
   }
 
-  @accounts[node].redo_cost = none
+  @accounts[node].is_saved = false
   @history = proof_only(@history.with_saved(node, false))
   proof rework.state_takes_demand(@history, old @history, node)
   proof rework.state_changes_ways_beneath(@history, old @history, node, @repriced)
@@ -457,7 +460,7 @@ fn Ledger.set_costs(edit self, path: [Node], costs: [Cost]) {
 
   proof history.path_descends(before, path)
   @history = proof_only(before.with_costs(path, costs))
-  proof rework.requests_add_demand(before, @history, root, 0)
+  proof rework.demands_are_kept(before, @history)
   for at, node in path {
     invariant every other, account in @accounts {
       account.cost
@@ -476,7 +479,7 @@ fn Ledger.set_costs(edit self, path: [Node], costs: [Cost]) {
     if change != 0 and @accounts[node].leads_to_saved() { @repriced.add(node) }
   }
 
-  prove @redo_costs_are_current() by { new_costs_are_noted(old self, self) }
+  prove @only_repriced_are_stale() by { new_costs_are_noted(old self, self) }
 }
 
 // Brings the ranking up to date with the steps that were repriced. Only the first of those on any
@@ -489,15 +492,15 @@ fn Ledger.reweigh(edit self) {
   for top in repriced {
     invariant @ranking.same_members(old @ranking) and @branches_are_current()
     invariant every node, account in @accounts {
-      if account.redo_cost is some(redo_cost) {
-        redo_cost == rework.redo_cost(@history, node)
+      if account.is_saved {
+        account.cached_redo_cost == rework.redo_cost(@history, node)
           or (rework.first_repriced(@history, repriced, node) is some(first) and _rest.has(first))
       }
     }
 
     if not @is_first_among(repriced, top) { continue }
-    if @accounts[top].is_saved() {
-      @set_redo_cost(top, @redo_cost(top))
+    if @accounts[top].is_saved {
+      @cache_redo_cost(top, @redo_cost(top))
     } else {
       @reweigh_beneath(top)
     }
@@ -510,7 +513,7 @@ fn Ledger.is_first_among(self, repriced: Set<Node>, start: Node) -> Bool {
   claim result == (rework.first_repriced(@history, repriced, start) == start)
 
   var node = @accounts[start].parent
-  while node != root and not @accounts[node].is_saved() {
+  while node != root and not @accounts[node].is_saved {
     decreases @history.depth(node)
     invariant @history.has(node)
     invariant (rework.first_repriced(@history, repriced, start) == start)
@@ -542,7 +545,7 @@ fn Ledger.cost_since_saved(self, end: Node) -> Int {
 
   proof rework.totals_are_bounds(@history)
   var node = end, total = 0
-  while node != root and not @accounts[node].is_saved() {
+  while node != root and not @accounts[node].is_saved {
     decreases @history.depth(node)
     invariant @history.has(node)
       and total + rework.work(@history, node) == rework.work(@history, end)
@@ -566,22 +569,26 @@ fn Ledger.add_demand(edit self, start: Node, change: Int) {
     invariant @history.has(node) and @lacks_demand(node, change)
 
     @accounts[node].demand += change
-    if @accounts[node].is_saved() { return @ranking.set_rework(node, @accounts[node].rework()) }
+    if @accounts[node].is_saved {
+      return @ranking.set_rework(node, @accounts[node].cached_rework())
+    }
+
     if node == root { return }
     node = @accounts[node].parent
   }
 }
 
-fn Ledger.set_redo_cost(edit self, node: Node, latest: Cost) {
+fn Ledger.cache_redo_cost(edit self, node: Node, latest: Cost) {
   proved require @history.is_saved(node)
   claim every other, account in @accounts {
-    account.redo_cost == if other == node { some(latest) } else { (old @accounts)[other].redo_cost }
+    account.cached_redo_cost
+      == if other == node { latest } else { (old @accounts)[other].cached_redo_cost }
   }
 
   claim @ranking.same_members(old @ranking)
 
-  @accounts[node].redo_cost = latest
-  @ranking.set_rework(node, @accounts[node].rework())
+  @accounts[node].cached_redo_cost = latest
+  @ranking.set_rework(node, @accounts[node].cached_rework())
 }
 
 // Works out afresh the redo costs of the nearest saved states beneath a node.
@@ -591,11 +598,11 @@ fn Ledger.reweigh_beneath(edit self, top: Node) {
   proved require @history.has(top) and @branches_are_current() and @costs_are_current()
   claim @branches_are_current() and @ranking.same_members(old @ranking)
   claim every node, account in @accounts {
-    if account.redo_cost is some(redo_cost) {
+    if account.is_saved {
       if rework.is_just_beneath(@history, node, top) {
-        redo_cost == rework.redo_cost(@history, node)
+        account.cached_redo_cost == rework.redo_cost(@history, node)
       } else {
-        redo_cost == before.accounts[node].redo_cost
+        account.cached_redo_cost == before.accounts[node].cached_redo_cost
       }
     }
   }
@@ -623,19 +630,19 @@ fn Ledger.reweigh_beneath(edit self, top: Node) {
     }
 
     invariant every other, account in @accounts {
-      if account.redo_cost is some(redo_cost) {
+      if account.is_saved {
         if done[other] {
-          redo_cost == rework.redo_cost(@history, other)
+          account.cached_redo_cost == rework.redo_cost(@history, other)
         } else {
-          redo_cost == before.accounts[other].redo_cost
+          account.cached_redo_cost == before.accounts[other].cached_redo_cost
         }
       }
     }
 
     spec done[visit.node] = true
     cost = visit.cost_above + @accounts[visit.node].cost
-    if @accounts[visit.node].is_saved() {
-      @set_redo_cost(visit.node, cost)
+    if @accounts[visit.node].is_saved {
+      @cache_redo_cost(visit.node, cost)
     } else {
       add_visits(edit pending, @accounts[visit.node].branches, cost)
     }

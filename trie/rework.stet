@@ -258,6 +258,18 @@ pub proof fn requests_add_demand(before: History, after: History, end: Int, adde
   }
 }
 
+// New nodes and new costs don't change any demand, since they bring no requests and move no state.
+pub proof fn demands_are_kept(before: History, after: History) {
+  require keeps_ways(before, after)
+  require every node in 0..after.places.size { after.requests(node) == before.requests(node) }
+  claim every node in 0..after.places.size {
+    demand(after, node) == if before.has(node) { demand(before, node) } else { 0 }
+  }
+
+  // This is the case of adding 0 requests, at any node.
+  requests_add_demand(before, after, root, 0)
+}
+
 proof fn requests_add_demand_below(
   before: History,
   after: History,

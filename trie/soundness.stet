@@ -1,4 +1,4 @@
-// What it means for each part of the ledger to be up to date, and the lemmas that its proofs use.
+// What it means for each part of the ledger to be sound, and the lemmas that its proofs use.
 
 part of ledger
 
@@ -22,11 +22,11 @@ spec fn Ledger.lacks_demand(self, start: Node, change: Int) -> Bool {
   }
 }
 
-// A redo cost is right, unless one of the steps that it covers is repriced.
-spec fn Ledger.redo_costs_are_current(self) -> Bool {
+// A cached redo cost is only stale if one of the steps that it covers is repriced.
+spec fn Ledger.only_repriced_are_stale(self) -> Bool {
   every node, account in @accounts {
-    if account.redo_cost is some(redo_cost) {
-      redo_cost == rework.redo_cost(@history, node)
+    if account.is_saved {
+      account.cached_redo_cost == rework.redo_cost(@history, node)
         or rework.first_repriced(@history, @repriced, node) is not none
     }
   }
@@ -45,7 +45,7 @@ proof fn new_costs_are_noted(before: Ledger, after: Ledger) {
   require after.history.differs_only_in_costs(before.history), after.notes_new_costs_since(before)
   require after.costs_are_current(), after.branches_are_current()
   claim every node, account in after.accounts {
-    if account.is_saved() and rework.first_repriced(after.history, after.repriced, node) is none {
+    if account.is_saved and rework.first_repriced(after.history, after.repriced, node) is none {
       rework.first_repriced(before.history, before.repriced, node) is none
         and rework.redo_cost(after.history, node) == rework.redo_cost(before.history, node)
     }
