@@ -13,7 +13,8 @@ part trie/terms, trie/recording, trie/forgetting, trie/holding
 import ./trie/contest { Contest }
 import ./trie/counted { Counted, in_a_row }
 import ./trie/ledger { Ledger }
-import ./trie/paths { Node, Paths, root }
+import ./trie/nodes { Node, end_of, root }
+import ./trie/paths { Paths }
 import ./trie/ranking { Candidate }
 import ./trie/retention { Retention }
 import ./trie/rework { loss }

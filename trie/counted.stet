@@ -1,7 +1,8 @@
 // The requests that count, as a plain list with a sequence for each. Only proofs use this. The trie
 // keeps one, so that its batches and its counts can be compared with what they stand for.
 
-import ./paths { Node, Paths, end_of, root }
+import ./nodes { Node, end_of, root }
+import ./paths { Paths }
 
 // The oldest is first.
 pub spec data Counted<Step: Key + Copy + Owned> { requests: List<List<Step>> }

@@ -37,7 +37,7 @@ fn Trie.fade_oldest(edit self, most: Size) {
   prove old @counted == in_a_row(steps, faded.count).then(@counted)
   proof counted.row_adds_along(@counted, old @counted, @paths, steps, path, faded.count)
   proof paths.leaves_stay_or_end(@paths, @paths, steps, path)
-  prove paths.end_of(path, path.size) == faded.end by { paths.nodes_stand_for(@paths, steps) }
+  prove end_of(path, path.size) == faded.end by { paths.nodes_stand_for(@paths, steps) }
   prove @ledger.history.requests(faded.end) == @counted.ending_at(@paths, faded.end) + faded.count
   @ledger.add_requests(faded.end, -faded.count)
   @tally.add(path, -faded.count)

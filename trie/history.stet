@@ -1,7 +1,7 @@
 // What the trie has been told, with nothing worked out from it. Only proofs use this. The ledger
 // keeps one, so that its running totals can be compared with what they stand for.
 
-import ./paths { end_of, root }
+import ./nodes { end_of, root }
 
 // What's known about one beginning.
 pub spec data Place {

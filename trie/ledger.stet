@@ -7,7 +7,7 @@ part soundness
 
 import ./contest { Contest }
 import ./history { History }
-import ./paths { Node, end_of, root }
+import ./nodes { Node, end_of, root }
 import ./ranking { Candidate, Ranking, is_worth_at_most }
 import ./rework
 

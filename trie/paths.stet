@@ -1,29 +1,24 @@
 // The shape of the trie. It gives a number to each beginning of the sequences that were added.
 
 import ./edges { Edge, Edges }
+import ./nodes { Node, end_of, root }
 import ./numbering { Numbering }
-
-// Stands for one beginning. Once that's removed, its number may go to another.
-pub type Node = Size
-
-// The beginning that has no steps.
-pub const root: Node = 0
 
 spec data Beginnings<Step: Key + Copy + Owned> { items: List<List<Step>> }
 
 pub type Paths<Step: Key + Copy + Owned> {
   // Each step is stored once, and an edge has its number.
   steps: Numbering<Step> = Numbering.new(),
-  edges: Edges = Edges.new(),  // The edge with number n leads to node n + 1.
+  edges: Edges = Edges.new(),
   // What each node stands for.
   beginnings: ProofOnly<Beginnings<Step>> = proof_only(Beginnings { items: [[]] }),
 }
-  claim @beginnings.items.size == @edges.numbering.limit() + 1 and @beginnings.items[root].size == 0
-  claim every number: Size {
-    if @edges.get(number) is some(edge) {
+  claim @beginnings.items.size == @edges.node_limit() and @beginnings.items[root].size == 0
+  claim every node: Node {
+    if @edges.get(node) is some(edge) {
       @has(edge.parent)
         and @steps.get(edge.step) is some(step)
-        and @beginning_of(number + 1) == @beginning_of(edge.parent) + [step]
+        and @beginning_of(node) == @beginning_of(edge.parent) + [step]
     }
   }
 
@@ -34,13 +29,10 @@ pub fn Paths.new() -> Paths<Step> {
   Paths {}
 }
 
-// Every node is below this.
-pub fn Paths.node_limit(self) -> Size { @edges.numbering.limit() + 1 }
-
 // Returns the number of nodes besides the root.
-pub fn Paths.step_count(self) -> Size { @edges.numbering.count() }
+pub fn Paths.step_count(self) -> Size { @edges.count() }
 
-pub fn Paths.has(self, node: Node) -> Bool { node == root or @edges.numbering.has(node - 1) }
+pub fn Paths.has(self, node: Node) -> Bool { node == root or @edges.has(node) }
 
 // Whether it's a node with no children. The root never counts as one.
 pub fn Paths.is_leaf(self, node: Node) -> Bool {
@@ -51,12 +43,11 @@ pub fn Paths.parent(self, node: Node) -> Node {
   proved require node != root and @has(node)
   claim result == @parent_of(node) and @has(result)
 
-  @edges.numbering.key(node - 1).parent
+  @edges.to(node).parent
 }
 
 pub inline fn Paths.child(self, parent: Node, step: Step) -> Node? {
-  edge = Edge { parent, step: try @steps.find(step) }
-  (try @edges.numbering.find(edge)) + 1
+  @edges.find(Edge { parent, step: try @steps.find(step) })
 }
 
 // Adds a sequence, and returns the node that each of its steps leads to.
@@ -85,7 +76,7 @@ fn Paths.child_or_add(edit self, parent: Node, step: Step) -> Node {
 
   if @child(parent, step) is some(node) { return node }
   number = @steps.find(step) else @steps.add(step)
-  node = @edges.add(Edge { parent, step: number }) + 1
+  node = @edges.add(Edge { parent, step: number })
   @beginnings = proof_only(@beginnings.with_child(parent, step, node))
   node
 }
@@ -102,8 +93,8 @@ pub fn Paths.remove(edit self, leaf: Node) {
   }
 
   proof edges.all_are_counted(@edges)
-  step = @edges.numbering.key(leaf - 1).step
-  is_step_shared = @edges.remove(leaf - 1)
+  step = @edges.to(leaf).step
+  is_step_shared = @edges.remove(leaf)
   if not is_step_shared { @steps.remove(step) }
 }
 
@@ -155,7 +146,7 @@ pub fn Paths.steps_to(self, node: Node) -> List<Step> {
     decreases @beginning_of(at).size
     invariant @has(at) and @beginning_of(at) + beginning.reversed() == @beginning_of(node)
 
-    edge = @edges.numbering.key(at - 1)
+    edge = @edges.to(at)
     beginning.push(@steps.key(edge.step))
     at = edge.parent
   }
@@ -184,14 +175,7 @@ spec fn Beginnings.with_child(self, parent: Int, step: Step, node: Int) -> Begin
 }
 
 // Lists the nodes besides the root.
-pub spec fn Paths.nodes(self) -> List<Int> {
-  opaque
-
-  claim result.size == @step_count() and result.all_distinct(node => node)
-  claim every node: Node { result.has(node) == (node != root and @has(node)) }
-
-  @edges.numbering.key_list().map(edge => Int(@edges.numbering.find(edge) else 0) + 1)
-}
+pub spec fn Paths.nodes(self) -> List<Int> { @edges.nodes() }
 
 // No node's beginning has more steps than this.
 pub spec fn Paths.depth_limit(self) -> Int {
@@ -209,12 +193,7 @@ pub spec fn Paths.beginning_of(self, node: Int) -> List<Step> {
 
 // A node that isn't in use has the root as its parent.
 pub spec fn Paths.parent_of(self, node: Node) -> Node {
-  if node != root and @edges.get(node - 1) is some(edge) { edge.parent } else { root }
-}
-
-// The node that a path has reached after some of its steps.
-pub spec fn end_of(path: [Int], done: Int) -> Int {
-  if 0 < done <= path.size { path[done - 1] } else { root }
+  if @edges.get(node) is some(edge) { edge.parent } else { root }
 }
 
 // Whether these are the nodes that each of the steps leads to.
@@ -310,7 +289,7 @@ pub spec fn Paths.some_child(self, node: Node) -> Node {
   require node != root and @has(node) and not @is_leaf(node)
   claim result != root and @has(result) and @parent_of(result) == node
 
-  @edges.some_from(node) + 1
+  @edges.some_child(node)
 }
 
 // No two beginnings share a node.

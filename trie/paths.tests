@@ -33,8 +33,7 @@ test "a leaf that's removed leaves the rest as it was, and its number is used ag
   expect paths.find(["load"]) == load and paths.is_leaf(load)
 
   paths.remove(load)
-  _ = paths.add(["crop", "crop"])
-  expect paths.node_limit() == 3 and paths.find(["load"]) is none
+  expect paths.add(["crop", "crop"]).sorted() == [load, blur] and paths.find(["load"]) is none
 }
 
 test "a step is stored until the last edge that has it is removed" {

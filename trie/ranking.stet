@@ -1,7 +1,7 @@
 // The states that may be dropped, in the order that they'd go. It's a binary heap that knows where
 // each node is, so that a state can move when its worth changes.
 
-import ./paths { Node }
+import ./nodes { Node }
 
 pub data Candidate {
   node: Node,

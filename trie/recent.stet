@@ -1,6 +1,6 @@
 // Keeps the requests that count in the order that they were made, so that the oldest can fade.
 
-import ./paths { Node }
+import ./nodes { Node }
 
 // Some requests in a row for the sequence that ends at one node.
 pub data Batch { end: Node, count: Size }

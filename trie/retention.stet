@@ -2,7 +2,7 @@
 // tells it what happens whether or not there's a window, and without one it keeps nothing.
 
 import ../checkpoints { Window }
-import ./paths { Node, root }
+import ./nodes { Node, root }
 import ./recent { Batch, Recent, repeated }
 
 pub type Retention = forever | windowed(Windowed)

@@ -2,7 +2,7 @@
 // date without going over every request.
 
 import ./history { History }
-import ./paths { Node, root }
+import ./nodes { Node, root }
 
 // What the loss of a saved state would add to the work of all the requests that were counted.
 pub spec fn loss(history: History, node: Int) -> Int {

@@ -1,6 +1,6 @@
 // Holds the saved states, and keeps them within the budget.
 
-import ./paths { Node }
+import ./nodes { Node }
 
 pub data Held<State: Owned> { state: State, size: Size, is_pinned: Bool }
 

@@ -1,6 +1,6 @@
 // Counts the requests at or beneath each node, wherever they resume.
 
-import ./paths { Node, root }
+import ./nodes { Node, root }
 
 pub type Tally { counts: List<Int> = [] }
 
