@@ -5,15 +5,15 @@
 
 import ./nodes { Node, root }
 import ./numbering { Numbering }
+import ./padded { Padded }
 
 pub data Edge { parent: Node, step: Size }
 
 // Each node but the root has one edge that leads to it, and callers know an edge by that node.
 pub type Edges {
   numbering: Numbering<Edge> = Numbering.new(),
-  // Past their ends, the counts are 0.
-  child_counts: List<Size> = [],
-  step_uses: List<Size> = [],
+  child_counts: Padded<Int> = Padded.new(),
+  step_uses: Padded<Int> = Padded.new(),
 }
   claim @counts_are_current()
 
@@ -38,7 +38,7 @@ pub fn Edges.count(self) -> Size { @numbering.count() }
 // Whether an edge leads to a node.
 pub fn Edges.has(self, node: Node) -> Bool { node != root and @numbering.has(number_for(node)) }
 
-pub fn Edges.has_any_from(self, node: Node) -> Bool { count_at(@child_counts, node) > 0 }
+pub fn Edges.has_any_from(self, node: Node) -> Bool { @child_counts.get(node) > 0 }
 
 // Returns the edge that leads to a node.
 pub fn Edges.to(self, node: Node) -> Edge {
@@ -59,8 +59,8 @@ pub fn Edges.add(edit self, edge: Edge) -> Node {
   claim result <= before.node_limit() and @node_limit() == max(before.node_limit(), result + 1)
 
   number = @numbering.add(edge)
-  count_one(edit @child_counts, edge.parent)
-  count_one(edit @step_uses, edge.step)
+  @child_counts.slot(edge.parent) += 1
+  @step_uses.slot(edge.step) += 1
   node_for(number)
 }
 
@@ -82,19 +82,10 @@ pub fn Edges.remove(edit self, node: Node) -> Bool {
   edge = @to(node)
   proof all_are_counted(self)
   @numbering.remove(number_for(node))
-  @child_counts[edge.parent] -= 1
-  @step_uses[edge.step] -= 1
+  @child_counts.slot(edge.parent) -= 1
+  @step_uses.slot(edge.step) -= 1
   proof all_are_counted(self)
-  @step_uses[edge.step] > 0
-}
-
-fn count_at(counts: [Size], at: Size) -> Size {
-  if at < counts.size { counts[at] } else { 0 }
-}
-
-fn count_one(edit counts: List<Size>, at: Size) {
-  if at >= counts.size { counts.grow_to(at + 1, 0) }
-  counts[at] += 1
+  @step_uses.get(edge.step) > 0
 }
 
 // The edge that leads to a node, if any does.
@@ -128,15 +119,15 @@ spec fn Edges.counts_are_current(self) -> Bool {
 
   edges = @numbering.key_list()
   every at: Size {
-    count_at(@child_counts, at) == edges.count(edge => edge.parent == at)
-      and count_at(@step_uses, at) == edges.count(edge => edge.step == at)
+    @child_counts.get(at) == edges.count(edge => edge.parent == at)
+      and @step_uses.get(at) == edges.count(edge => edge.step == at)
   }
 }
 
 pub proof fn all_are_counted(edges: Edges) {
   claim every node: Node {
     if edges.get(node) is some(edge) {
-      edges.has_any_from(edge.parent) and count_at(edges.step_uses, edge.step) > 0
+      edges.has_any_from(edge.parent) and edges.step_uses.get(edge.step) > 0
     }
   }
 }

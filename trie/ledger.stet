@@ -8,6 +8,7 @@ part soundness
 import ./contest { Contest }
 import ./history { History }
 import ./nodes { Node, end_of, root }
+import ./padded { Padded }
 import ./ranking { Candidate, Ranking, is_worth_at_most }
 import ./rework
 
@@ -58,7 +59,7 @@ pub type Ledger {
   batches: u64 = 0,
   // The number of the latest batch of requests at or beneath each node, or 0 if none was noted.
   // It's kept out of the accounts, so that it takes no room without a window.
-  last_requests: List<u64> = [],
+  last_requests: Padded<u64> = Padded.new(),
   pub readonly history: ProofOnly<History>,
 }
   claim @accounts.size == @history.places.size
@@ -176,8 +177,7 @@ fn Ledger.set_last_request(edit self, node: Node) {
   proved require @is_sound() and @history.has(node)
   claim @is_sound() and @ranking.same_members(old @ranking)
 
-  @last_requests.grow_to(@accounts.size, 0)
-  @last_requests[node] = @batches
+  @last_requests.slot(node) = @batches
   @ranking.set_last_request(node, @batches)
 }
 
@@ -243,7 +243,7 @@ pub fn Ledger.reset(edit self, leaf: Node, parent: Node) {
 
   @total_cost -= @accounts[leaf].cost
   @accounts[leaf] = Account { parent }
-  if leaf < @last_requests.size { @last_requests[leaf] = 0 }
+  @last_requests.clear(leaf)
   @history = proof_only(@history.with_leaf(leaf, parent))
   proof rework.spare_node_changes_nothing(old @history, @history, leaf, parent, @repriced)
 }
@@ -407,7 +407,7 @@ pub fn Ledger.rank(edit self, node: Node, size: Size) {
     node,
     rework: account.cached_rework(),
     size,
-    last_request: if node < @last_requests.size { @last_requests[node] } else { 0 },
+    last_request: @last_requests.get(node),
     arrival: account.arrival,
   })
 }

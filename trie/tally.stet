@@ -1,15 +1,13 @@
 // Counts the requests at or beneath each node, wherever they resume.
 
 import ./nodes { Node, root }
+import ./padded { Padded }
 
-pub type Tally { counts: List<Int> = [] }
+pub type Tally { counts: Padded<Int> = Padded.new() }
 
 pub fn Tally.new() -> Tally { Tally {} }
 
-// A node that no request has come to may be past the end of the list.
-pub fn Tally.count(self, node: Node) -> Int {
-  if node < @counts.size { @counts[node] } else { 0 }
-}
+pub fn Tally.count(self, node: Node) -> Int { @counts.get(node) }
 
 // Changes the count of the root, and of each node of a path from there.
 pub fn Tally.add(edit self, path: [Node], change: Int) {
@@ -22,18 +20,13 @@ pub fn Tally.add(edit self, path: [Node], change: Int) {
     @count(node) == (old self).count(node) + if node == root or path.has(node) { change } else { 0 }
   }
 
-  @add_at(root, change)
+  @counts.slot(root) += change
   for at, node in path {
     invariant every other: Node {
       @count(other)
         == (old self).count(other) + if other == root or path[..at].has(other) { change } else { 0 }
     }
 
-    @add_at(node, change)
+    @counts.slot(node) += change
   }
-}
-
-fn Tally.add_at(edit self, node: Node, change: Int) {
-  if node >= @counts.size { @counts.grow_to(node + 1, 0) }
-  @counts[node] += change
 }
