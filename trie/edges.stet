@@ -48,7 +48,11 @@ pub fn Edges.to(self, node: Node) -> Edge {
 }
 
 // Returns the node that an edge leads to, if it was added.
-pub inline fn Edges.find(self, edge: Edge) -> Node? { node_for(try @numbering.find(edge)) }
+pub inline fn Edges.find(self, edge: Edge) -> Node? {
+  claim if result is some(node) { @get(node) == edge }
+
+  node_for(try @numbering.find(edge))
+}
 
 // Adds an edge that's new, and returns the node that it leads to.
 pub fn Edges.add(edit self, edge: Edge) -> Node {

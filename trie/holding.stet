@@ -18,6 +18,7 @@ fn Trie.set_pinned(edit self, node: Node, is_pinned: Bool) {
 // Takes a state off the shelf. Each one leaves this way, so that its steps can be forgotten.
 fn take_state<State: Owned>(edit states: Shelf<State>, edit kept: Retention, node: Node) -> State {
   proved require states.held.has(node) and not states.held[node].is_pinned
+  claim states.used == (old states).used - (old states).held[node].size
 
   kept.note_loose_end(node)
   states.remove(node)
@@ -58,14 +59,18 @@ fn hand_back<Step: Key + Copy + Owned, State: Owned>(
   }
 
   claim kept.only_loosened(old kept)
-    and every victim in victims { kept.window() is none or kept.is_loose(victim.node) }
+  claim every node: Node {
+    states.held.has(node) == before.held.has(node) or kept.has_noted(node)
+  }
 
   var dropped = List<Dropped<Step, State>>()
   for at, victim in victims {
     invariant states.used == before.used - victims[..at].sum(gone => gone.size)
     invariant dropped.size == at
     invariant kept.only_loosened(old kept)
-    invariant every gone in victims[..at] { kept.window() is none or kept.is_loose(gone.node) }
+    invariant every other: Node {
+      states.held.has(other) == before.held.has(other) or kept.has_noted(other)
+    }
 
     invariant every i, other in victims { states.held.has(other.node) == (i >= at) }
     invariant every other: Node {
@@ -73,6 +78,8 @@ fn hand_back<Step: Key + Copy + Owned, State: Owned>(
         or (ledger.is_among(other, victims) and not states.held.has(other))
     }
 
+    // This step keeps the proof short enough for an importer's release to find it again.
+    prove states.held[victim.node].size == victim.size
     dropped.push(Dropped {
       beginning: shape.steps_to(victim.node),
       state: take_state(edit states, edit kept, victim.node),
