@@ -1,3 +1,7 @@
+// Tests each call of a trie that has no window and a fixed budget.
+
+import ./tests/letters { Buffer, Letters, dropped_for, rework }
+
 test "a step has the latest cost that was recorded after the same beginning" {
   var trie = Trie<Text, Text>.new(10)
   trie.record(["load", "blur"], [5, 7])
@@ -31,9 +35,6 @@ test "requests may add up to the largest Int, and no further" {
   expect trie.record(["a"], [2]) fails :totals_too_large
   expect trie.known_costs(["a"]) == [1]
 }
-
-// In the tests below, each letter of a word is a step.
-type Letters = Trie<u8, Text>
 
 test "a lookup returns the deepest state on the way, and the steps that remain" {
   var trie = Letters.new(10)
@@ -98,8 +99,6 @@ fn forked(budget: Size) -> Letters {
   trie
 }
 
-fn rework(trie: Letters, beginning: Str) -> i128? { trie.checkpoint(beginning)?.rework }
-
 fn held(trie: Letters) -> List<Text> {
   trie.saved_beginnings().map(letters => letters.utf8_lossy()).sorted()
 }
@@ -161,12 +160,6 @@ test "a corrected cost reaches the states of other sequences" {
   for beginning in ["abc", "abd"] { _ = trie.offer(beginning, beginning, 1) }
   trie.record("abc", [50, 20, 5], requests: 0)
   expect rework(trie, "abc") == 3 * 75 and rework(trie, "abd") == 2 * 72
-}
-
-// Offers a state that's named after its beginning, and returns the states that were dropped for it.
-fn dropped_for(edit trie: Letters, beginning: Str, size: Size) -> List<Text>? {
-  :saved(dropped) = trie.offer(beginning, beginning, size) else return none
-  dropped.map(gone => gone.state)
 }
 
 // Has the sequences "a", "b" and so on, which are each requested once.
@@ -250,8 +243,6 @@ test "the largest costs, counts and sizes are weighed exactly" {
   _ = dropped_for(edit trie, "a", 1 << 56)
   expect dropped_for(edit trie, "b", 1 << 56) == ["a"]
 }
-
-unique type Buffer { id: Int }
 
 test "a state doesn't have to be copyable" {
   var trie = Trie<u8, Buffer>.new(1)

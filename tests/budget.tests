@@ -1,19 +1,7 @@
 // Tests changing the budget of a trie that's in use. Each letter of a word is a step.
 
-import checkpoints { Checkpoint, Cost, Trie }
-
-type Letters = Trie<u8, Text>
-
-// Offers a state that's named after its beginning, and that has to fit beside the others.
-fn save(edit trie: Letters, beginning: Str, size: Size = 1) {
-  expect trie.offer(beginning, beginning, size) == :saved([])
-}
-
-// Records a sequence whose steps all have one cost, and saves a state at its end.
-fn run(edit trie: Letters, steps: Str, cost: Cost = 5, size: Size = 1) {
-  trie.record(steps, List.filled(steps.size, cost))
-  save(edit trie, steps, size)
-}
+import checkpoints { Checkpoint, Trie }
+import ./letters { Buffer, Letters, dropped_for, rework, run }
 
 // Sets the budget, and returns the states that were dropped. Each has to come with its beginning.
 fn dropped_by(edit trie: Letters, budget: Size) -> List<Text> {
@@ -24,7 +12,10 @@ fn dropped_by(edit trie: Letters, budget: Size) -> List<Text> {
 
 test "a lower budget drops just what it has to, and later offers have to fit it" {
   var trie = Letters.new(40)
-  for (steps, cost) in [("a", 10), ("b", 30), ("c", 20)] { run(edit trie, steps, cost, size: 10) }
+  for (steps, cost) in [("a", 10), ("b", 30), ("c", 20)] {
+    expect run(edit trie, steps, cost, size: 10) == []
+  }
+
   expect dropped_by(edit trie, 30) == []
   expect dropped_by(edit trie, 29) == ["a"] and trie.used() == 20
   expect dropped_by(edit trie, 10) == ["c"]
@@ -34,9 +25,9 @@ test "a lower budget drops just what it has to, and later offers have to fit it"
 
 test "a dropped state doesn't come back when a later drop makes room for it" {
   var trie = Letters.new(13)
-  run(edit trie, "a", cost: 2, size: 2)
-  run(edit trie, "b", cost: 20, size: 10)
-  run(edit trie, "c", cost: 3)
+  expect run(edit trie, "a", cost: 2, size: 2) == []
+  expect run(edit trie, "b", cost: 20, size: 10) == []
+  expect run(edit trie, "c", cost: 3) == []
   expect dropped_by(edit trie, 5) == ["a", "b"] and trie.used() == 1
 }
 
@@ -44,17 +35,17 @@ test "the states are weighed again after each one that a lower budget drops" {
   var trie = Letters.new(3)
   trie.record("ab", [10, 1])
   trie.record("c", [5])
-  for beginning in ["a", "ab", "c"] { save(edit trie, beginning) }
+  for beginning in ["a", "ab", "c"] { expect dropped_for(edit trie, beginning) == [] }
   expect dropped_by(edit trie, 1) == ["a", "c"]
-  expect trie.checkpoint("ab")?.rework == 11
+  expect rework(trie, "ab") == 11
   resume = trie.lookup("abx")
   expect resume.state == "ab" and resume.remaining == "x"
 }
 
 test "a cost that has just changed decides what an offer or a lower budget drops" {
   var trie = Letters.new(2)
-  run(edit trie, "ab", cost: 1)
-  run(edit trie, "c", cost: 5)
+  expect run(edit trie, "ab", cost: 1) == []
+  expect run(edit trie, "c", cost: 5) == []
   trie.record("d", [7])
   trie.record("ax", [10, 1])
   if each(true, false) {
@@ -63,7 +54,7 @@ test "a cost that has just changed decides what an offer or a lower budget drops
     expect dropped_by(edit trie, 1) == ["c"]
   }
 
-  expect trie.checkpoint("ab")?.rework == 11
+  expect rework(trie, "ab") == 11
 }
 
 test "a higher budget makes room for offers, but brings no state back" {
@@ -71,7 +62,7 @@ test "a higher budget makes room for offers, but brings no state back" {
   trie.record("a", [5])
   expect trie.offer("a", "a", 8) == :no_room("a")
   expect dropped_by(edit trie, 1 << 56) == []
-  save(edit trie, "a", size: 8)
+  expect dropped_for(edit trie, "a", size: 8) == []
   expect dropped_by(edit trie, 7) == ["a"]
   expect dropped_by(edit trie, 8) == [] and trie.lookup("a").state is none
 }
@@ -79,8 +70,8 @@ test "a higher budget makes room for offers, but brings no state back" {
 test "a budget of 0 keeps the states of no size, and the costs and requests" {
   var trie = Letters.new(10)
   trie.record("ab", [5, 5])
-  save(edit trie, "a", size: 0)
-  save(edit trie, "ab", size: 4)
+  expect dropped_for(edit trie, "a", size: 0) == []
+  expect dropped_for(edit trie, "ab", size: 4) == []
   expect dropped_by(edit trie, 0) == ["ab"]
   resume = trie.lookup("ab")
   expect resume.state == "a" and resume.remaining == "b"
@@ -90,13 +81,13 @@ test "a budget of 0 keeps the states of no size, and the costs and requests" {
 test "in a tie the newest state goes first, or with a window the stalest" {
   (window, first) = each((none, "c"), (some(3), "a"))
   var trie = Letters.new(3, window)
-  for steps in ["a", "b", "c"] { run(edit trie, steps) }
+  for steps in ["a", "b", "c"] { expect run(edit trie, steps) == [] }
   expect dropped_by(edit trie, 1) == [first, "b"]
 }
 
 test "the steps that only a dropped state needed are forgotten by the next recording" {
   var trie = Letters.new(10, window: 1)
-  for steps in ["ab", "c"] { run(edit trie, steps) }
+  for steps in ["ab", "c"] { expect run(edit trie, steps) == [] }
   expect dropped_by(edit trie, 1) == ["ab"] and trie.step_count() == 3
   trie.record("c", [5], requests: 0)
   expect trie.step_count() == 1
@@ -104,7 +95,7 @@ test "the steps that only a dropped state needed are forgotten by the next recor
 
 test "a state for the empty beginning is dropped like any other" {
   var trie = Letters.new(2, window: each(none, some(1)))
-  for steps in ["", "a"] { run(edit trie, steps) }
+  for steps in ["", "a"] { expect run(edit trie, steps) == [] }
   expect dropped_by(edit trie, 1) == [""]
   trie.record("a", [5])
   expect trie.lookup("b").state is none and trie.request_count("a") > 0
@@ -112,8 +103,8 @@ test "a state for the empty beginning is dropped like any other" {
 
 test "the budget can go as low as the pinned states' total, however little they're worth" {
   var trie = Letters.new(10)
-  run(edit trie, "a", cost: 0, size: 4)
-  run(edit trie, "b")
+  expect run(edit trie, "a", cost: 0, size: 4) == []
+  expect run(edit trie, "b") == []
   trie.pin("a")
   expect dropped_by(edit trie, 4) == ["b"]
   expect trie.checkpoint("a") == Checkpoint { size: 4, rework: 0, is_pinned: true }
@@ -121,15 +112,13 @@ test "the budget can go as low as the pinned states' total, however little they'
 
 test "a budget below the pinned states' total is refused, and nothing is dropped" {
   var trie = Letters.new(10)
-  for steps in ["a", "b", "c"] { run(edit trie, steps, size: 2) }
+  for steps in ["a", "b", "c"] { expect run(edit trie, steps, size: 2) == [] }
   for steps in ["a", "b"] { trie.pin(steps) }
   expect trie.set_budget(each(0, 3)) fails :pinned_over_budget
   expect trie.budget() == 10 and trie.used() == 6
   trie.unpin("b")
   expect dropped_by(edit trie, 3) == ["c", "b"]
 }
-
-unique type Buffer { id: Int }
 
 test "a state that's handed back doesn't have to be copyable" {
   var trie = Trie<u8, Buffer>.new(1)
@@ -139,9 +128,9 @@ test "a state that's handed back doesn't have to be copyable" {
 
 test "a refused budget and a refused removal each give their own reason" {
   var trie = Letters.new(100)
-  run(edit trie, "a", size: 10)
+  expect run(edit trie, "a", size: 10) == []
   trie.pin("a")
-  run(edit trie, "b", size: 90)
+  expect run(edit trie, "b", size: 90) == []
   expect trie.set_budget(9) fails problem
     and "{problem}" == "the pinned states wouldn't fit that budget"
   expect trie.used() == 100 and trie.budget() == 100

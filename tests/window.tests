@@ -1,21 +1,7 @@
 // Tests a trie that has a window. Each letter of a word is a step.
 
 import checkpoints { Cost, Trie, Window }
-
-type Letters = Trie<u8, Text>
-
-// Records steps that cost 5 each.
-fn record(edit trie: Letters, steps: Str, requests: Size = 1) {
-  trie.record(steps, List.filled(steps.size, Cost(5)), requests)
-}
-
-// Offers a state that's named after its beginning, and returns the states that were dropped for it.
-fn dropped_for(edit trie: Letters, beginning: Str, size: Size = 1) -> List<Text>? {
-  :saved(dropped) = trie.offer(beginning, beginning, size) else return none
-  dropped.map(gone => gone.state)
-}
-
-fn rework(trie: Letters, beginning: Str) -> i128? { trie.checkpoint(beginning)?.rework }
+import ./letters { Letters, dropped_for, record, rework, run }
 
 test "a trie has the window that it was given, if any" {
   window = each(1, Size.largest())
@@ -67,12 +53,6 @@ test "a recording that has no requests, or that fails, makes none fade" {
   expect trie.record("c", []) fails :costs_mismatch
   expect trie.record("c", [Int.max_value()]) fails :totals_too_large
   expect trie.request_count("a") == 1
-}
-
-// Records a sequence, offers a state at its end, and returns the states that were dropped for it.
-fn run(edit trie: Letters, steps: Str) -> List<Text>? {
-  record(edit trie, steps)
-  dropped_for(edit trie, steps)
 }
 
 test "of the states that spare nothing, the one that was requested longest ago goes" {
