@@ -26,7 +26,7 @@ fn sweep(window: Window?, noise: Size) {
 
 // Each run has 12 random steps, whose costs may all change, and makes every call that drops
 // nothing.
-fn bushy(window: Window?, noise: Size) {
+fn no_drops(window: Window?, noise: Size) {
   var trie = Trie<Int, Int>.new(runs, window), rng = random.new(1)
   for run in 0..runs {
     steps = List.filled_by(12, _ => rng.below(4))
@@ -51,7 +51,7 @@ fn pinned(window: Window?, noise: Size) {
 }
 
 // The budget is full, but only ten runs share each first step.
-fn photos(window: Window?, noise: Size) {
+fn small_groups(window: Window?, noise: Size) {
   var trie = Trie<Int, Int>.new(runs / 2, window)
   for run in 0..runs {
     trie.record([run / 10, run], [400 + run % 2 * noise, 100])
@@ -60,7 +60,7 @@ fn photos(window: Window?, noise: Size) {
 }
 
 // The budget is full, and every cost on the long way to its one state changes before each offer.
-fn deep(window: Window?, noise: Size) {
+fn long_way(window: Window?, noise: Size) {
   var trie = Trie<Int, Int>.new(1, window)
   steps = List.filled_by(runs, at => at)
   for run in 0..10 {
@@ -87,10 +87,10 @@ fn compare<E>(workload: fn(Window?, Size) fails E) fails E {
 fn main() {
   match Env.args() {
     ["sweep"] => compare(sweep)
-    ["bushy"] => compare(bushy)
+    ["no-drops"] => compare(no_drops)
     ["pinned"] => compare(pinned)
-    ["photos"] => compare(photos)
-    ["deep"] => compare(deep)
-    else => panic("the workloads are sweep, bushy, pinned, photos and deep")
+    ["small-groups"] => compare(small_groups)
+    ["long-way"] => compare(long_way)
+    else => panic("the workloads are sweep, no-drops, pinned, small-groups and long-way")
   }
 }

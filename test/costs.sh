@@ -7,7 +7,7 @@ folder=$(mktemp -d)
 trap 'rm -rf "$folder"' EXIT
 stet build bench/costs.stet -o "$folder/costs"
 
-for workload in sweep bushy pinned photos deep; do
+for workload in sweep no-drops pinned small-groups long-way; do
   limit=60
   if [ $workload = sweep ]; then limit=5; fi
   timeout $limit "$folder/costs" $workload >"$folder/printed"
