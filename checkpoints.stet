@@ -8,6 +8,8 @@
 
 pub module
 
+// This file has the calls and what they promise. The terms that those promises use, and the private
+// methods that do the work, are in these parts.
 part trie/terms, trie/recording, trie/forgetting, trie/holding
 
 import ./trie/contest { Contest }
@@ -73,11 +75,11 @@ pub data Checkpoint {
 // listed has its own copy of its steps. A State can be the data itself, or something like the name
 // of a file.
 pub type Trie<Step: Key + Copy + Owned, State: Owned> {
-  paths: Paths<Step>,
-  ledger: Ledger,
-  shelf: Shelf<State>,
-  tally: Tally = Tally.new(),
-  retention: Retention,
+  paths: Paths<Step>,          // A node for each recorded beginning.
+  ledger: Ledger,              // The costs, and what each saved state is worth.
+  shelf: Shelf<State>,         // The saved states and the budget.
+  tally: Tally = Tally.new(),  // The requests at or beneath each node.
+  retention: Retention,        // The window, if there is one.
   counted: ProofOnly<Counted<Step>> = proof_only(Counted { requests: [] }),
 }
   claim every node: Node {
@@ -100,6 +102,7 @@ pub type Trie<Step: Key + Copy + Owned, State: Owned> {
     @ledger.history.requests(node) == @counted.ending_at(@paths, node)
   }
   claim every node: Node { @tally.count(node) == @counted.through(@paths, node) }
+  // A window has those requests in order, so that the oldest can fade.
   claim if @retention.window() is not none { are_queued(@counted, @retention.ends(), @paths) }
   // A leaf that nothing needs is among the loose ends, so the next recording will forget it.
   claim @paths.has(@retention.last_recorded())

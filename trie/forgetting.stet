@@ -1,4 +1,5 @@
-// The steps by which `record` lets requests fade and forgets steps, if there's a window.
+// The private methods by which `record` lets requests fade and forgets steps. Without a window they
+// find nothing to do.
 
 part of checkpoints
 

@@ -1,4 +1,4 @@
-// The steps by which the calls pin a saved state, or hand it back.
+// The private functions by which the calls pin a saved state, or hand it back.
 
 part of checkpoints
 
@@ -24,7 +24,7 @@ fn take_state<State: Owned>(edit states: Shelf<State>, edit kept: Retention, nod
   states.remove(node)
 }
 
-// Takes the victims' states off the shelf.
+// Takes the victims' states off the shelf, for an offer or a lower budget.
 fn hand_back<Step: Key + Copy + Owned, State: Owned>(
   edit states: Shelf<State>,
   edit kept: Retention,

@@ -1,4 +1,4 @@
-// The steps by which `record` adds a sequence and its requests.
+// The private methods by which `record` adds a sequence and its requests.
 
 part of checkpoints
 
