@@ -26,9 +26,6 @@ None.
   and the new ones, before the call forgets any.
 - The time of a beginning's last request, which breaks ties, is remembered after that request has
   faded, until the step is forgotten.
-- Without a window, a tie goes against the state that was offered last.
 - The counts that say which offer or request was last start again after 2^64 of them.
-- A dropped state doesn't come back if a later drop makes room for it.
-- A state of size 0 is never dropped, even by a budget of 0, since that would free nothing.
 - The empty beginning always counts as recorded. A state there is on every sequence's way, and
   spares no rework.
