@@ -384,9 +384,7 @@ pub fn Trie.offer(
   }
 
   // Any other state is as it was, unless it's handed back as dropped.
-  claim if result is :saved(dropped) { @dropped_just(dropped, before, offered: beginning) } by {
-    paths.one_beginning_each(@paths)
-  }
+  claim if result is :saved(dropped) { @dropped_just(dropped, before, offered: beginning) }
 
   claim every other: List<Step> {
     result is :saved(_) or other == beginning or @holds_the_same(before, other)
@@ -422,6 +420,21 @@ pub fn Trie.offer(
   }
 
   @shelf.put(node, state, size, pinned)
+
+  // The proof of `dropped_just` is slow without this step and the next.
+  prove if dropped.last() is some(last) {
+    before.held_at(last.beginning) is some(held) and @used() + held.size > @budget()
+  }
+
+  // Another beginning has another node, so the new state isn't put there.
+  prove every other: List<Step> {
+    other == beginning
+      or @holds_the_same(before, other)
+      or any gone in dropped { gone.beginning == other }
+  } by {
+    paths.one_beginning_each(@paths)
+  }
+
   :saved(dropped)
 }
 

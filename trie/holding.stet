@@ -9,6 +9,9 @@ fn Trie.saved_node(self, beginning: [Step]) -> Node? {
 
 fn Trie.set_pinned(edit self, node: Node, is_pinned: Bool) {
   require @shelf.held.has(node)
+  claim every other: Node {
+    other == node or identical(@shelf.held.get(other), (old @shelf).held.get(other))
+  }
 
   if @shelf.held[node].is_pinned == is_pinned { return }
   if is_pinned { @ledger.unrank(node) } else { @ledger.rank(node, @shelf.held[node].size) }
@@ -65,13 +68,13 @@ fn hand_back<Step: Key + Copy + Owned, State: Owned>(
 
   var dropped = List<Dropped<Step, State>>()
   for at, victim in victims {
+    // So far, each state that has gone has freed its size, and left a loose end.
     invariant states.used == before.used - victims[..at].sum(gone => gone.size)
-    invariant dropped.size == at
-    invariant kept.only_loosened(old kept)
     invariant every other: Node {
       states.held.has(other) == before.held.has(other) or kept.has_noted(other)
     }
 
+    invariant dropped.size == at and kept.only_loosened(old kept)
     invariant every i, other in victims { states.held.has(other.node) == (i >= at) }
     invariant every other: Node {
       identical(states.held.get(other), before.held.get(other))

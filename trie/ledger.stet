@@ -515,7 +515,6 @@ fn Ledger.is_first_among(self, repriced: Set<Node>, start: Node) -> Bool {
   var node = @accounts[start].parent
   while node != root and not @accounts[node].is_saved {
     decreases @history.depth(node)
-    invariant @history.has(node)
     invariant (rework.first_repriced(@history, repriced, start) == start)
       == (@history.is_saved(node) or rework.first_repriced(@history, repriced, node) is none)
 

@@ -313,6 +313,7 @@ pub proof fn nodes_are_kept<Step: Key + Copy + Owned>(
     none => if after.node_of(beginning) is some(node) { not before.has(node) }
   }
 
+  // A beginning that had no node can't lead to an old one, since that one would have stood for it.
   nodes_stand_for(before, beginning)
 }
 
